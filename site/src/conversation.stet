@@ -1,0 +1,84 @@
+// What has passed through the glass: the gestures, and what Noor has done about them. It has no
+// record of what you meant.
+import ./deeds { Deed, deed_for }
+import ./gestures { Gesture }
+import ./meanings { Meaning, Topic }
+import ./noor
+
+pub const panel_count = 12
+
+// A deed, the panel that prompted it, and how many corrections had been made by then.
+pub data Done { deed: Deed, panel: Size, corrections: Size }
+
+pub type Conversation {
+  pub readonly opening: Topic,
+  pub readonly gestures: List<Gesture> = [],
+  pub readonly done: List<Done> = [],
+  pub readonly corrections: Size = 0,
+}
+  claim @gestures.size <= panel_count
+  claim every done in @done { done.panel < @gestures.size }
+  // She never does the same thing twice.
+  claim every later in 0..@done.size {
+    every earlier in 0..later { @done[earlier].deed != @done[later].deed }
+  }
+  // Nothing undoes what she has done, or changes when she did it.
+  claim every method { (old self).done.is_prefix_of(@done) }
+
+pub fn Conversation.new(opening: Topic) -> Conversation { Conversation { opening } }
+
+pub fn Conversation.is_complete(self) -> Bool { @gestures.size == panel_count }
+
+pub fn Conversation.has_done(self, deed: Deed) -> Bool { is_among(deed, @done) }
+
+// Her understanding isn't stored, so it can't be left over from before a correction.
+pub fn Conversation.understood(self) -> List<Meaning> { noor.understand(@opening, @gestures) }
+
+// Mimes the next panel, or corrects an earlier one. Returns false if that would change nothing, or
+// if the panel is out of reach.
+pub fn Conversation.mime(edit self, panel: Int, gesture: Gesture) -> Bool {
+  spec before = old @gestures
+  spec is_next = panel == before.size and panel < panel_count
+  spec is_correction = 0 <= panel < before.size and before[panel] != gesture
+  claim result == (is_next or is_correction)
+  claim if not result { identical(self, old self) }
+  claim @opening == old @opening
+  claim if is_next { @gestures == before + [gesture] }
+  claim if is_correction { @gestures == before.with_item_at(panel, gesture) }
+
+  // She has acted on all that she now understands, and has done nothing new for any other reason.
+  claim if result {
+    every deed: Deed {
+      @has_done(deed) == ((old self).has_done(deed) or @understood().has(deed.cause))
+    }
+  }
+
+  if panel == @gestures.size and panel < panel_count {
+    @gestures.push(gesture)
+  } else if @gestures.get(panel) is some(mimed) and mimed != gesture {
+    @gestures[panel] = gesture
+    @corrections += 1
+  } else {
+    return false
+  }
+
+  act_on(noor.understand(@opening, @gestures), @corrections, edit @done)
+  true
+}
+
+fn is_among(deed: Deed, done: [Done]) -> Bool { done.any(entry => entry.deed == deed) }
+
+fn act_on(understood: [Meaning], corrections: Size, edit done: List<Done>) {
+  claim every deed: Deed {
+    is_among(deed, done) == (is_among(deed, old done) or understood.has(deed.cause))
+  }
+
+  for panel, meaning in understood {
+    invariant every deed: Deed {
+      is_among(deed, done) == (is_among(deed, old done) or understood[..panel].has(deed.cause))
+    }
+
+    deed = deed_for(meaning) else continue
+    if not is_among(deed, done) { done.push(Done { deed, panel, corrections }) }
+  }
+}
