@@ -1,8 +1,4 @@
-pub fn mimed(opening: Topic, gestures: [Gesture]) -> Conversation {
-  var conversation = Conversation(opening)
-  for panel, gesture in gestures { expect conversation.mime(panel, gesture) }
-  conversation
-}
+import ./helpers { mimed }
 
 test "a correction changes how she reads the later gestures, but not the earlier ones" {
   var conversation = mimed(:valve, [:flutter, :soar, :wrist])

@@ -1,0 +1,87 @@
+// What you're trying to say on each of three spacewalks.
+import ./conversation { panel_count }
+import ./deeds { Deed }
+import ./meanings { Meaning, Topic }
+
+// The opening is what Noor has in mind when you knock, and the matter is the personal topic.
+pub table Story | day: Str   | title: Str | opening: Topic | repair: Deed | matter: Topic {
+  drip          | "Monday"   | "The Drip" | :supper        | :shut_valve  | :home
+  gerald        | "Tuesday"  | "Gerald"   | :valve         | :fixed_lamp  | :child
+  dead_air      | "Thursday" | "Dead Air" | :home          | :fitted_fuse | :us
+}
+
+// A line that you have to get across, with the narration that leads up to it.
+pub data Beat { lead_in: Text, meaning: Meaning }
+
+fn beat(meaning: Meaning, lead_in: Str) -> Beat { Beat { lead_in, meaning } }
+
+const drip_beats: [Beat; panel_count] = [
+  beat(:that_valve, "Start with the easy part."),
+  beat(:dripping, "A bead of something blue drifts past your visor."),
+  beat(:small_leak, "There's no need to alarm her."),
+  beat(:turn_it, "It can only be reached from her side."),
+  beat(:all_fixed, "You decide to look confident."),
+  beat(:going_home, "You've been putting off the other thing for nine days."),
+  beat(:on_friday, "It gets worse."),
+  beat(:for_good, "Say all of it."),
+  beat(:sorry, "Nine days. You had breakfast with her on every one."),
+  beat(:tend_gerald, "You take cover in practical matters."),
+  beat(:miss_you, "That isn't what you wanted to say. This is."),
+  beat(:all_right, "One more, and you can go in."),
+]
+
+const gerald_beats: [Beat; panel_count] = [
+  beat(:tend_gerald, "From out here you can see what she can't."),
+  beat(:lamp_out, "His corner is much too dark."),
+  beat(:wilting, "He is leaning, even without gravity."),
+  beat(:loose_bulb, "Luckily, it's a ten-second job."),
+  beat(:adopting, "While you're on the subject of raising things: she deserves the reason."),
+  beat(:so_small, "You've seen one photograph, about four hundred times."),
+  beat(:long_wait, "You never told anyone, in case the answer was no."),
+  beat(:terrified, "You are hanging over a planet on a string, and that's not why."),
+  beat(:soup, "It dawns on you that you haven't eaten since the letter came."),
+  beat(:rockets, "You nearly forgot the best part."),
+  beat(:godmother, "You've rehearsed this one, though with words."),
+  beat(:any_good, "She's the only person who would tell you the truth."),
+]
+
+const dead_air_beats: [Beat; panel_count] = [
+  beat(:blown_fuse, "Four days of silence, and you've finally traced the wire."),
+  beat(:static, "It explains everything."),
+  beat(:not_yet, "Once it works, forty people on the ground will be listening."),
+  beat(:love_you, "So it has to be now."),
+  beat(:all_along, "She'll want to know how long."),
+  beat(:butterflies, "You had been blaming it on the weightlessness."),
+  beat(:going_home, "The timing, you admit, is terrible."),
+  beat(:door_key, "But she'll be down by spring."),
+  beat(:no_answer, "Give her a way out."),
+  beat(:fit_fuse, "Your nerve goes. Back to work."),
+  beat(:louder, "If there is an answer, you don't want to miss it."),
+  beat(:and_you, "No. You do need to know."),
+]
+
+pub fn Story.beats(self) -> [Beat; panel_count] {
+  match self {
+    :drip => drip_beats
+    :gerald => gerald_beats
+    :dead_air => dead_air_beats
+  }
+}
+
+pub table prologue(story: Story) -> Str {
+  :drip     => "The radio is dead, and you're on the wrong side of the airlock. You knock. Noor drifts over, thinking about supper."
+  :gerald   => "The radio is still dead, and you still owe her a reason. You knock. Noor has had one eye on that valve all night."
+  :dead_air => "It's your last spacewalk, and the last hour with nobody listening. You knock. Noor is brooding about your going home."
+}
+
+// What happens once you're inside, which depends on whether the personal matter got through.
+pub table epilogue(story: Story, got_through: Bool) -> Str {
+  :drip     | true  => "She has your helmet off before you can reach the catch. “Friday,” she says. “You might have picked a longer week.”"
+  :drip     | false => "She has your helmet off before you can reach the catch, and starts talking. It takes you both a minute to notice that it's about something else."
+  :gerald   | true  => "She's waiting at the hatch with a spoon. “You'll be terrible for a month,” she says, “and then you'll be wonderful. Show me the photograph.”"
+  :gerald   | false => "You come through the hatch holding out the photograph. She studies it kindly. “Sweet,” she says. “Whose is she?”"
+  :dead_air | true  => "The radio crackles awake. “Station, do you read?” Neither of you moves. “Second week,” says Noor. “I was slower than you. Let them wait.”"
+  :dead_air | false => "You float in with your heart going like a pump. “Good talk,” says Noor. “I think I got most of it.”"
+}
+
+pub fn Story.next(self) -> Story? { Story.all.get(Int(self) + 1) }

@@ -1,0 +1,65 @@
+// The two versions of a conversation, and where they part. This is the only place where what you
+// meant meets what she understood.
+import ./conversation { Conversation }
+import ./gestures { Gesture }
+import ./meanings { Meaning, Topic }
+import ./stories { Story }
+
+pub data Line { gesture: Gesture, meaning: Meaning }
+
+pub type Transcripts { pub readonly yours: List<Line>, pub readonly hers: List<Line> }
+  // Both have the same gestures, in the same order.
+  claim @yours.size == @hers.size
+  claim every i in 0..@yours.size { @yours[i].gesture == @hers[i].gesture }
+
+pub fn Transcripts.new(story: Story, conversation: Conversation) -> Transcripts {
+  claim result.yours.map(line => line.gesture) == conversation.gestures
+  claim every i, line in result.yours { line.meaning == story.beats()[i].meaning }
+
+  // Her side comes from the conversation alone, whichever story you had in mind.
+  claim result.hers.map(line => line.meaning) == conversation.understood()
+
+  gestures = conversation.gestures
+  beats = story.beats()
+  understood = conversation.understood()
+  Transcripts {
+    yours: List.filled_by(gestures.size, i => Line {
+      gesture: gestures[i],
+      meaning: beats[i].meaning,
+    }),
+    hers: List.filled_by(gestures.size, i => Line { gesture: gestures[i], meaning: understood[i] }),
+  }
+}
+
+pub fn Transcripts.agree_at(self, panel: Int) -> Bool {
+  @yours[panel].meaning == @hers[panel].meaning
+}
+
+// The first panel that she took differently from how you meant it.
+pub fn Transcripts.parting(self) -> Size? {
+  claim (result is none) == (@yours == @hers)
+  claim if result is some(panel) {
+    @yours[panel] != @hers[panel] and @yours[..panel] == @hers[..panel]
+  }
+
+  for panel in 0..@yours.size {
+    if not @agree_at(panel) { return panel }
+  }
+
+  none
+}
+
+// How many of your lines got through, out of how many.
+pub data Tally { understood: Int = 0, total: Int = 0 }
+
+// Counts the lines on one topic, or else all of them.
+pub fn Transcripts.tally(self, topic: Topic? = none) -> Tally {
+  var tally = Tally {}
+  for panel, line in @yours {
+    if topic is some(wanted) and line.meaning.topic != wanted { continue }
+    tally.total += 1
+    if @agree_at(panel) { tally.understood += 1 }
+  }
+
+  tally
+}
