@@ -12,7 +12,7 @@ pub table Deed   | cause: Meaning | account: Str {
   fitted_fuse    | :fit_fuse      | "She fits the spare fuse. The radio starts its long warm-up."
   inked_calendar | :on_friday     | "She rings Friday on the calendar, in ink."
   blew_up_glove  | :godmother     | "She blows up a rubber glove, and draws a face on it."
-  made_ring      | :marry_me      | "She twists a soup lid into a ring, and puts it on."
+  made_ring      | :marry_me      | "She twists a soup lid into an engagement ring."
   drew_heart     | :and_you       | "She draws a heart on the glass, in permanent marker."
 }
 

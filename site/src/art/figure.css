@@ -13,6 +13,8 @@ path { fill: none; stroke-linecap: round; stroke-linejoin: round }
 
 .legs { stroke: var(--sleeve); stroke-width: 38 }
 .legs.edge { stroke: var(--ink); stroke-width: 44 }
+.boots { stroke: var(--cuff); stroke-width: 28 }
+.boots.edge { stroke: var(--ink); stroke-width: 34 }
 .sleeve { stroke: var(--sleeve); stroke-width: var(--girth) }
 .sleeve.edge { stroke: var(--ink); stroke-width: calc(var(--girth) + 6px) }
 .fingers { fill: var(--hand); stroke: var(--hand); stroke-width: 9 }

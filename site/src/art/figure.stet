@@ -44,11 +44,14 @@ view Forearm(arm: Arm) {
 
 pub view You(pose: Pose) {
   legs = "M-22 112L-34 172L-84 204M24 112L30 176L-12 226"
+  boots = "M-96 202l14 28M-24 228l26 14"
 
   <g class="you">
     <rect class="gear" x="-76" y="-56" width="112" height="156" rx="22"/>
     <path class="legs edge" d={legs}/>
     <path class="legs" d={legs}/>
+    <path class="boots edge" d={boots}/>
+    <path class="boots" d={boots}/>
     <path class="stripe" d="M-47 146l36 7M9 150l37 -4"/>
     <rect class="suit" x="-52" y="-18" width="104" height="144" rx="34"/>
     <path class="stripe" d="M-49 102h98"/>
