@@ -6,13 +6,58 @@
   --ink: #141a2e;
   --night: #0d1226;
   --space: #182248;
+  --rule: #39467a;
+  --mist: #b3bddc;
   --paper: #fbf3df;
   --orange: #ff8a4c;
   --gold: #ffcb52;
   --teal: #4fc4b5;
   --red: #e2483d;
+  --rust: #a8321c;
   --serif: "Iowan Old Style", "Palatino Linotype", Palatino, Georgia, "Liberation Serif", serif;
   --font-heading: var(--serif);
+  --font-size: 15px;
+
+  /* The look's own surfaces, turned from gray to the colors of the night. */
+  color-scheme: dark;
+  --background: var(--night);
+  --card: var(--space);
+  --popover: var(--space);
+  --accent: #26335f;
+  --secondary: #26335f;
+  --muted: var(--space);
+  --muted-foreground: var(--mist);
+  --border: var(--rule);
 }
 
-body { background: var(--night) }
+html, body { background: var(--night) }
+
+.page { max-width: 80rem; min-height: 100dvh; margin: 0 auto; padding: 0 1.5rem 3rem; background: none; color: var(--paper) }
+
+.masthead { display: flex; flex-wrap: wrap; gap: 0.5rem 1.5rem; align-items: center; padding: 0.9rem 0 }
+.masthead h1 { margin: 0 auto 0 0; font-size: 1.6rem; letter-spacing: 0 }
+.masthead h1 em { color: var(--gold) }
+
+.window { display: grid; grid-template-columns: minmax(0, 8fr) minmax(22rem, 4.6fr); gap: 1rem 2rem; align-items: start }
+
+.eyebrow { margin: 0; color: var(--gold); font: 700 0.75rem/1.6 var(--font-sans); letter-spacing: 0.1em; text-transform: uppercase }
+
+/* A panel's number, wherever it's shown. */
+.panel-number {
+  display: inline-grid;
+  flex: none;
+  place-items: center;
+  width: 1.6rem;
+  height: 1.6rem;
+  border-radius: 50%;
+  background: var(--ink);
+  color: var(--paper);
+  font: 700 0.8rem/1 var(--font-sans);
+}
+
+.deed { color: var(--rust); font-weight: 700 }
+
+@media (max-width: 56rem) {
+  .page { padding-inline: 0.75rem }
+  .window { grid-template-columns: minmax(0, 1fr) }
+}

@@ -1,20 +1,13 @@
-import ./art/scene { Scene }
-import ./deeds { Deed }
-import ./gestures { Gesture }
-import ./noor
-import ./replies { reply_to }
+import ./game
+import ./views/chooser { Chooser }
+import ./views/stage { Stage }
 
 view Page() {
-  <main class="dark flow">
-    <h1>"Thumbs Up Through Glass"</h1>
-    <div style.display="grid" style.grid-template-columns="1fr 1fr">
-      for panel, gesture in Gesture.all key panel {
-        reply = reply_to(noor.reading(gesture, if panel % 3 == 2 { :supper } else { :valve }))
-        <figure>
-          <Scene panel={panel} gesture={gesture} reply={reply} deeds={Deed.all[..panel + 1]}/>
-          <figcaption>{reply.seen}</figcaption>
-        </figure>
-      }
-    </div>
-  </main>
+  <div class="page dark">
+    <header class="masthead"><h1>"Thumbs Up " <em>"Through Glass"</em></h1></header>
+    <main class="window">
+      <Stage/>
+      if game.choosing is some(panel) { <Chooser panel={panel}/> }
+    </main>
+  </div>
 }

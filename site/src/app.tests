@@ -1,5 +1,57 @@
-import test_tabs { css, open_tab }
+import test_tabs { css, open_tab, role }
+import ./helpers { marks_on_stage, obvious_monday, play }
 
 with test_tabs
 
-test "a dozen gestures are drawn" { expect open_tab("/").count(css("figure svg")) == 12 }
+test "the first screen sets the scene, and offers a line and a dozen gestures" {
+  tab = open_tab("/")
+  expect tab.has_text(css("#stage"), "The radio is dead")
+  expect tab.texts(css("#line")) == ["“It's the red valve, on the wall behind you.”"]
+  expect tab.count(role(:radio)) == 12 and tab.is_disabled("Mime it")
+}
+
+test "rehearsing shows a gesture's meanings, and Noor does nothing about it" {
+  tab = open_tab("/")
+  tab.click("Twist")
+  expect tab.attribute(css("#stage svg"), "data-gesture") == "twist"
+  expect tab.texts(css(".senses li"))
+    == ["soup", "turn it shut", "screw in the bulb", "fit the fuse", "a door key"]
+  expect tab.is_visible("Twist can't mean that. It can mean:")
+  expect marks_on_stage(tab).is_empty() and tab.is_visible("Panel 1 of 12")
+
+  tab.click("Point")
+  expect tab.texts(css(".senses .intended")) == ["that valve"]
+}
+
+test "miming shows her reply, and moves on to the next line with nothing picked" {
+  tab = open_tab("/")
+  play(tab, [:point])
+  expect tab.texts(css("#stage .seen")) == ["She looks over her shoulder, and back. Thumbs up."]
+  expect tab.texts(css("#line")) == ["“It's dripping coolant out here.”"]
+  expect not tab.is_checked("Point") and tab.is_disabled("Mime it")
+}
+
+test "a double click mimes one panel" {
+  tab = open_tab("/")
+  tab.click("Point")
+  tab.double_click("Mime it")
+  expect tab.is_visible("Panel 2 of 12")
+}
+
+test "what she does is captioned, and stays in the picture" {
+  tab = open_tab("/")
+  play(tab, obvious_monday[..4])
+  expect tab.texts(css("#stage .deed")) == ["She cranks the red valve shut, and tags it."]
+  play(tab, obvious_monday[4..9])
+  expect marks_on_stage(tab) == [:shut_valve, :pulled_alarm]
+  expect tab.attribute(css("#stage .face"), "data-mood") == "tearful"
+}
+
+test "the hint marks the gestures that could mean the line, for that line only" {
+  tab = open_tab("/")
+  play(tab, obvious_monday[..5])
+  tab.click("Which could mean this?")
+  expect tab.texts(css(".hinted .name")) == ["Circle", "Soar"]
+  play(tab, [:soar])
+  expect tab.count(css(".hinted")) == 0
+}

@@ -1,5 +1,7 @@
 // What the tests of several modules share.
+import test_tabs { BrowserTab, css, role }
 import ./conversation { Conversation }
+import ./deeds { Deed }
 import ./gestures { Gesture }
 import ./meanings { Topic }
 import ./stories { Story }
@@ -20,4 +22,16 @@ pub table solution(story: Story) -> [Gesture; 12] {
   :drip     => [:point, :flutter, :pinch, :twist, :thumb, :circle, :wrist, :cross, :heart, :flutter, :palm, :thumb]
   :gerald   => [:cradle, :cross, :wrist, :twist, :heart, :pinch, :wrist, :flutter, :twist, :soar, :palm, :thumb]
   :dead_air => [:pinch, :flutter, :wrist, :cradle, :wrist, :flutter, :soar, :twist, :cross, :point, :thumb, :palm]
+}
+
+pub fn play(tab: BrowserTab, gestures: [Gesture]) {
+  for gesture in gestures {
+    tab.click(role(:radio, gesture.label))
+    tab.click("Mime it")
+  }
+}
+
+// The deeds whose marks are drawn on the stage, in the order of their table.
+pub fn marks_on_stage(tab: BrowserTab) -> List<Deed> {
+  Deed.all.filter(deed => tab.count(css("#stage [data-deed={deed.name}]")) == 1)
 }

@@ -1,0 +1,48 @@
+.chooser { display: grid; gap: 0.75rem; max-width: none }
+p, h2, ul { margin: 0 }
+
+header { display: grid; gap: 0.15rem; align-content: start; min-height: 7.4rem }
+.lead-in { color: var(--mist); font: italic 1rem/1.3 var(--serif) }
+h2 { color: var(--paper); font: 600 1.6rem/1.2 var(--serif); letter-spacing: 0 }
+
+.gestures { display: grid; grid-template-columns: repeat(4, minmax(0, 1fr)); gap: 0.5rem }
+
+.tile {
+  position: relative;
+  display: block;
+  padding: 0.35rem 0 0;
+  overflow: hidden;
+  border: 2px solid transparent;
+  border-radius: 10px;
+  background: #26335f;
+  cursor: pointer;
+  transition: background 0.15s, border-color 0.15s;
+}
+.tile:hover { --beats: infinite; background: #31417a }
+.tile.hinted { border-color: var(--teal) }
+.tile:has(:checked) { border-color: var(--gold); background: #31417a }
+.tile:has(:focus-visible) { outline: 2px solid var(--paper); outline-offset: 2px }
+.tile input { position: absolute; z-index: 1; inset: 0; width: 100%; height: 100%; margin: 0; opacity: 0; cursor: inherit }
+.name { display: block; padding: 0.15rem 0; background: var(--space); font-size: 0.8rem; font-weight: 600; text-align: center; white-space: nowrap }
+.tile:has(:checked) .name { background: var(--gold); color: var(--ink) }
+.flag { position: absolute; top: 0; left: 0; padding: 0 0.35rem; border-bottom-right-radius: 6px; background: var(--teal); color: var(--ink); font-size: 0.7rem; font-weight: 700 }
+
+.senses { display: grid; gap: 0.35rem; align-content: start; min-height: 5.4rem; color: var(--mist); font-size: 0.9rem }
+.senses b { color: var(--paper) }
+ul { display: flex; flex-wrap: wrap; gap: 0.3rem; padding: 0; list-style: none }
+li { margin: 0; padding: 0.05rem 0.6rem; border: 1px solid var(--rule); border-radius: 1rem; color: var(--paper) }
+li.intended { border-color: var(--gold); background: var(--gold); color: var(--ink); font-weight: 600 }
+
+footer { display: flex; gap: 0.5rem; justify-content: space-between; margin: 0; padding: 0; border: 0 }
+footer .primary { flex: 0 1 12rem }
+
+@media (prefers-reduced-motion: reduce) {
+  .tile:hover { --beats: 0 }
+}
+
+@media (max-width: 40rem) {
+  header, .senses { min-height: 0 }
+  h2 { font-size: 1.3rem }
+  .gestures { gap: 0.3rem }
+  .name { font-size: 0.7rem }
+}

@@ -1,0 +1,72 @@
+// The line that you have to get across, and the dozen gestures to do it with.
+import ../art/figure { GestureIcon }
+import ../conversation { panel_count }
+import ../game
+import ../gestures { Gesture }
+import ../meanings { Meaning }
+import ../noor { can_mean, meanings_of }
+
+pub view Chooser(panel: Int) {
+  beat = game.story.beats()[panel]
+
+  <form class="chooser" on.submit={game.mime()}>
+    <header>
+      <p class="eyebrow">"Panel {panel + 1} of {panel_count}"</p>
+      <p class="lead-in">{beat.lead_in}</p>
+      <h2 id="line">"“{beat.meaning.words}”"</h2>
+    </header>
+    <div class="gestures" role="radiogroup" aria-label="How will you mime it?">
+      for gesture in Gesture.all {
+        <Tile gesture={gesture} is_hinted={game.is_hint_shown and can_mean(gesture, beat.meaning)}/>
+      }
+    </div>
+    <div class="senses" aria-live="polite">
+      if game.rehearsing is some(gesture) {
+        <Senses gesture={gesture} intended={beat.meaning}/>
+      } else {
+        <p>
+          "Pick a gesture to try it out. Each has several meanings, and Noor takes the one that fits what she thinks you're talking about."
+        </p>
+      }
+    </div>
+    <footer>
+      <button type="button" class="ghost" on.click={game.show_hint()}>
+        "Which could mean this?"
+      </button>
+      <button class="primary" disabled={game.rehearsing is none}>"Mime it"</button>
+    </footer>
+  </form>
+}
+
+view Tile(gesture: Gesture, is_hinted: Bool) {
+  <label class="tile" class.hinted={is_hinted}>
+    <input
+      type="radio"
+      name="gesture"
+      aria-label={gesture.label}
+      aria-description={if is_hinted { "Could mean this" } else { none }}
+      checked={game.rehearsing == gesture}
+      on.change={game.rehearse(gesture)}
+    />
+    <GestureIcon gesture={gesture}/>
+    <span class="name">{gesture.label}</span>
+    if is_hinted { <span class="flag">"could"</span> }
+  </label>
+}
+
+// It says what a gesture can mean, but not which of those she'll take.
+view Senses(gesture: Gesture, intended: Meaning) {
+  <p class="verdict">
+    <b>{gesture.label}</b>
+    if can_mean(gesture, intended) {
+      " can mean that, among other things:"
+    } else {
+      " can't mean that. It can mean:"
+    }
+  </p>
+  <ul>
+    for meaning in meanings_of(gesture) {
+      <li class.intended={meaning == intended}>{meaning.gloss}</li>
+    }
+  </ul>
+}
