@@ -38,7 +38,13 @@ html, body { background: var(--night) }
 .masthead h1 { margin: 0 auto 0 0; font-size: 1.6rem; letter-spacing: 0 }
 .masthead h1 em { color: var(--gold) }
 
-.window { display: grid; grid-template-columns: minmax(0, 8fr) minmax(22rem, 4.6fr); gap: 1rem 2rem; align-items: start }
+.window { display: grid; grid-template-columns: minmax(0, 8fr) minmax(22rem, 4.6fr); grid-template-rows: auto 1fr; gap: 0.9rem 2rem; align-items: start }
+.beside { grid-row: span 2 }
+
+main > section { margin-top: 2rem }
+hgroup { margin-bottom: 1rem }
+hgroup h2 { margin: 0; font-size: 1.4rem; letter-spacing: 0 }
+hgroup p { max-width: 46rem; margin: 0.2rem 0 0; color: var(--mist) }
 
 .eyebrow { margin: 0; color: var(--gold); font: 700 0.75rem/1.6 var(--font-sans); letter-spacing: 0.1em; text-transform: uppercase }
 
@@ -60,4 +66,5 @@ html, body { background: var(--night) }
 @media (max-width: 56rem) {
   .page { padding-inline: 0.75rem }
   .window { grid-template-columns: minmax(0, 1fr) }
+  .beside { grid-row: auto }
 }

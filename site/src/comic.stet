@@ -7,12 +7,17 @@ import ./meanings { Meaning }
 import ./replies { Reply, reply_to }
 import ./stories { Story }
 
+// A deed is left over if a correction has since changed the reading that prompted it.
+pub data Prompted { key deed: Deed, is_left_over: Bool }
+
+// `cabin` has the deeds that this panel and the earlier ones prompted.
 pub data Panel {
   key index: Int,
   intended: Meaning,
   gesture: Gesture,
   reply: Reply,
-  prompted: List<Deed>,
+  prompted: List<Prompted>,
+  cabin: List<Deed>,
 }
 
 pub fn panels(story: Story, conversation: Conversation) -> List<Panel> {
@@ -24,6 +29,40 @@ pub fn panels(story: Story, conversation: Conversation) -> List<Panel> {
     intended: story.beats()[index].meaning,
     gesture: conversation.gestures[index],
     reply: reply_to(understood[index]),
-    prompted: conversation.done.filter(done => done.panel == index).map(done => done.deed),
+    prompted: conversation.done.filter(done => done.panel == index).map(done => Prompted {
+      deed: done.deed,
+      is_left_over: done.deed.cause != understood[index],
+    }),
+    cabin: conversation.done.filter(done => done.panel <= index).map(done => done.deed),
   })
+}
+
+// What can be seen to follow from a correction: the later panels that she now answers differently,
+// and what she goes on to do about them.
+pub data Rethink { panels: List<Int> = [], deeds: List<Deed> = [] }
+
+pub fn rethink(corrected: Int, before: Conversation, after: Conversation) -> Rethink {
+  (was, now) = (before.understood(), after.understood())
+  var seen = Rethink {}
+  for panel in corrected + 1..was.size {
+    if now[panel] != was[panel] { seen.panels.push(panel) }
+  }
+
+  for done in after.done[before.done.size..] {
+    if done.panel != corrected { seen.deeds.push(done.deed) }
+  }
+
+  seen
+}
+
+pub fn Rethink.summary(self) -> Text {
+  numbers = @panels.map(panel => "{panel + 1}")
+  match numbers {
+    [] => "Nothing after this panel looks any different to her."
+    [only] => "She thinks again, and sees panel {only} differently."
+    else => {
+      last = numbers.size - 1
+      "She thinks again, and sees panels {numbers[..last].join(", ")} and {numbers[last]} differently."
+    }
+  }
 }

@@ -7,8 +7,8 @@ import ./noor
 
 pub const panel_count = 12
 
-// A deed, the panel that prompted it, and how many corrections had been made by then.
-pub data Done { deed: Deed, panel: Size, corrections: Size }
+// A deed, and the panel that prompted it.
+pub data Done { deed: Deed, panel: Size }
 
 pub type Conversation {
   pub readonly opening: Topic,
@@ -62,13 +62,13 @@ pub fn Conversation.mime(edit self, panel: Int, gesture: Gesture) -> Bool {
     return false
   }
 
-  act_on(noor.understand(@opening, @gestures), @corrections, edit @done)
+  act_on(noor.understand(@opening, @gestures), edit @done)
   true
 }
 
 fn is_among(deed: Deed, done: [Done]) -> Bool { done.any(entry => entry.deed == deed) }
 
-fn act_on(understood: [Meaning], corrections: Size, edit done: List<Done>) {
+fn act_on(understood: [Meaning], edit done: List<Done>) {
   claim every deed: Deed {
     is_among(deed, done) == (is_among(deed, old done) or understood.has(deed.cause))
   }
@@ -79,6 +79,6 @@ fn act_on(understood: [Meaning], corrections: Size, edit done: List<Done>) {
     }
 
     deed = deed_for(meaning) else continue
-    if not is_among(deed, done) { done.push(Done { deed, panel, corrections }) }
+    if not is_among(deed, done) { done.push(Done { deed, panel }) }
   }
 }

@@ -9,10 +9,10 @@ test "a correction changes how she reads the later gestures, but not the earlier
 
 test "a correction leaves her deeds done, and she acts on what she now understands" {
   var conversation = mimed(:valve, [:soar, :wrist, :heart])
-  alarm = Done { deed: :pulled_alarm, panel: 2, corrections: 0 }
+  alarm = Done { deed: :pulled_alarm, panel: 2 }
   expect conversation.done == [alarm]
   expect conversation.mime(0, :circle)
-  expect conversation.done == [alarm, Done { deed: :inked_calendar, panel: 1, corrections: 1 }]
+  expect conversation.done == [alarm, Done { deed: :inked_calendar, panel: 1 }]
 }
 
 test "taking back the very gesture that prompted a deed doesn't undo it" {

@@ -1,11 +1,18 @@
 // The state of the game, and everything that the player can do to it.
-import ./comic { Panel }
+import ./comic { Panel, Rethink }
 import ./conversation { Conversation }
 import ./gestures { Gesture }
 import ./stories { Story }
 
 pub var story = Story.drip
 pub var conversation = Conversation(Story.drip.opening)
+
+// The earlier panel that you've gone back to.
+pub var revisiting: Int? = none
+
+// The panel that you last mimed, and what she made of it if it was a correction.
+var just_mimed: Int? = none
+pub var rethink: Rethink? = none
 
 // The gesture that you're trying out. Noor doesn't see it until it's mimed.
 pub var rehearsing: Gesture? = none
@@ -15,21 +22,55 @@ pub live panels = comic.panels(@story, @conversation)
 pub live deeds = @conversation.done.map(done => done.deed)
 
 // The panel that you're choosing a gesture for.
-pub live choosing: Int? = if @conversation.is_complete() { none } else { @panels.size }
+pub live choosing: Int? = if @revisiting is some(panel) {
+  panel
+} else if @conversation.is_complete() {
+  none
+} else {
+  @panels.size
+}
 
 // The panel on the stage, unless you're rehearsing.
-pub live staged: Panel? = @panels.last()
+pub live staged: Panel? = @panels.get(@revisiting else @just_mimed else (@panels.size - 1))
 
-pub fn rehearse(gesture: Gesture) { @rehearsing = gesture }
+// What's picked in the chooser. In a panel that you've gone back to, that starts as what you mimed.
+pub live picked: Gesture? = if @rehearsing is none and @revisiting is not none {
+  @staged?.gesture
+} else {
+  @rehearsing
+}
+
+// Picking what a panel already has isn't a correction, so there's nothing to rehearse.
+pub fn rehearse(gesture: Gesture) {
+  is_unchanged = @revisiting is not none and @staged?.gesture == gesture
+  @rehearsing = if is_unchanged { none } else { gesture }
+}
 
 pub fn show_hint() { @is_hint_shown = true }
 
 pub fn mime() {
   panel = @choosing else return
   gesture = @rehearsing else return
+  before = copy @conversation
   if not @conversation.mime(panel, gesture) { return }
 
+  carry_on()
+  @just_mimed = panel
+  if panel < before.gestures.size - 1 { @rethink = comic.rethink(panel, before, @conversation) }
+}
+
+pub fn revisit(panel: Int) {
+  carry_on()
+  @revisiting = panel
+}
+
+// Drops whatever was half done, and returns to the end of the conversation.
+pub fn carry_on() {
+  @revisiting = none
+  @just_mimed = none
+  @rethink = none
   @rehearsing = none
   @is_hint_shown = false
   Window.focus("stage")
+  Window.scroll_into_view("stage")
 }

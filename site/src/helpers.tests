@@ -35,3 +35,12 @@ pub fn play(tab: BrowserTab, gestures: [Gesture]) {
 pub fn marks_on_stage(tab: BrowserTab) -> List<Deed> {
   Deed.all.filter(deed => tab.count(css("#stage [data-deed={deed.name}]")) == 1)
 }
+
+// Here a panel has the number that the player sees, which starts at 1.
+pub fn correct(tab: BrowserTab, panel: Int, gesture: Gesture) {
+  tab.click("Go back to panel {panel}")
+  tab.click(role(:radio, gesture.label))
+  tab.click("Correct it")
+}
+
+pub fn gestures_in_strip(tab: BrowserTab) -> List<Text> { tab.texts(css(".strip .gesture")) }

@@ -33,8 +33,9 @@ ul { display: flex; flex-wrap: wrap; gap: 0.3rem; padding: 0; list-style: none }
 li { margin: 0; padding: 0.05rem 0.6rem; border: 1px solid var(--rule); border-radius: 1rem; color: var(--paper) }
 li.intended { border-color: var(--gold); background: var(--gold); color: var(--ink); font-weight: 600 }
 
-footer { display: flex; gap: 0.5rem; justify-content: space-between; margin: 0; padding: 0; border: 0 }
-footer .primary { flex: 0 1 12rem }
+footer { display: flex; gap: 0.5rem; flex-wrap: wrap; margin: 0; padding: 0; border: 0 }
+footer .ghost { margin-right: auto }
+footer .primary { flex: 1 1 6rem; max-width: 12rem; font-weight: 700 }
 
 @media (prefers-reduced-motion: reduce) {
   .tile:hover { --beats: 0 }

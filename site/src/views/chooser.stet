@@ -8,10 +8,17 @@ import ../noor { can_mean, meanings_of }
 
 pub view Chooser(panel: Int) {
   beat = game.story.beats()[panel]
+  is_correction = game.revisiting is not none
 
   <form class="chooser" on.submit={game.mime()}>
     <header>
-      <p class="eyebrow">"Panel {panel + 1} of {panel_count}"</p>
+      <p class="eyebrow">
+        if is_correction {
+          "Back at panel {panel + 1}"
+        } else {
+          "Panel {panel + 1} of {panel_count}"
+        }
+      </p>
       <p class="lead-in">{beat.lead_in}</p>
       <h2 id="line">"“{beat.meaning.words}”"</h2>
     </header>
@@ -21,7 +28,7 @@ pub view Chooser(panel: Int) {
       }
     </div>
     <div class="senses" aria-live="polite">
-      if game.rehearsing is some(gesture) {
+      if game.picked is some(gesture) {
         <Senses gesture={gesture} intended={beat.meaning}/>
       } else {
         <p>
@@ -33,7 +40,12 @@ pub view Chooser(panel: Int) {
       <button type="button" class="ghost" on.click={game.show_hint()}>
         "Which could mean this?"
       </button>
-      <button class="primary" disabled={game.rehearsing is none}>"Mime it"</button>
+      if is_correction {
+        <button type="button" on.click={game.carry_on()}>"Leave it"</button>
+      }
+      <button class="primary" disabled={game.rehearsing is none}>
+        if is_correction { "Correct it" } else { "Mime it" }
+      </button>
     </footer>
   </form>
 }
@@ -45,7 +57,7 @@ view Tile(gesture: Gesture, is_hinted: Bool) {
       name="gesture"
       aria-label={gesture.label}
       aria-description={if is_hinted { "Could mean this" } else { none }}
-      checked={game.rehearsing == gesture}
+      checked={game.picked == gesture}
       on.change={game.rehearse(gesture)}
     />
     <GestureIcon gesture={gesture}/>

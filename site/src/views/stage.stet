@@ -1,10 +1,11 @@
 // The large picture: the panel that you're looking at, or the gesture that you're trying out.
 import ../art/scene { Scene }
-import ../deeds { Deed }
+import ../comic { Prompted }
 import ../game
 import ../gestures { Gesture }
 import ../replies { Reply, attentive }
 import ../stories { prologue }
+import ./strip { Deeds }
 
 // It always shows the cabin as it is now, with everything that she has done.
 pub view Stage() {
@@ -25,7 +26,13 @@ pub view Stage() {
     />
     <figcaption role="status">
       <p class="seen">{@shot.below}</p>
-      for deed in @shot.prompted { <p class="deed">{deed.account}</p> }
+      <Deeds prompted={@shot.prompted}/>
+      if game.rehearsing is none and game.rethink is some(rethink) {
+        <p class="rethink">
+          {rethink.summary()}
+          for deed in rethink.deeds { " " <span class="deed">{deed.account}</span> }
+        </p>
+      }
     </figcaption>
   </figure>
 }
@@ -36,7 +43,7 @@ data Shot {
   reply: Reply = attentive,
   above: Text,
   below: Text,
-  prompted: List<Deed> = [],
+  prompted: List<Prompted> = [],
 }
 
 fn current_shot() -> Shot {
