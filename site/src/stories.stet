@@ -74,14 +74,20 @@ pub table prologue(story: Story) -> Str {
   :dead_air => "It's your last spacewalk, and the last hour with nobody listening. You knock. Noor is brooding about your going home."
 }
 
-// What happens once you're inside, which depends on whether the personal matter got through.
-pub table epilogue(story: Story, got_through: Bool) -> Str {
-  :drip     | true  => "She has your helmet off before you can reach the catch. “Friday,” she says. “You might have picked a longer week.”"
-  :drip     | false => "She has your helmet off before you can reach the catch, and starts talking. It takes you both a minute to notice that it's about something else."
-  :gerald   | true  => "She's waiting at the hatch with a spoon. “You'll be terrible for a month,” she says, “and then you'll be wonderful. Show me the photograph.”"
-  :gerald   | false => "You come through the hatch holding out the photograph. She studies it kindly. “Sweet,” she says. “Whose is she?”"
-  :dead_air | true  => "The radio crackles awake. “Station, do you read?” Neither of you moves. “Second week,” says Noor. “I was slower than you. Let them wait.”"
-  :dead_air | false => "You float in with your heart going like a pump. “Good talk,” says Noor. “I think I got most of it.”"
+// How much of the personal matter got through.
+pub type Outcome = missed | partly | wholly
+
+// What happens once you're inside.
+pub table epilogue(story: Story, outcome: Outcome) -> Str {
+  :drip     | :missed => "She has your helmet off before you can reach the catch, and starts talking. It takes you both a minute to notice that it's about something else."
+  :drip     | :partly => "She has your helmet off before you can reach the catch. “I got that you're leaving,” she says. “Then you lost me. Do the rest again, with your mouth.”"
+  :drip     | :wholly => "She has your helmet off before you can reach the catch. “Friday,” she says. “You might have picked a longer week.”"
+  :gerald   | :missed => "You come through the hatch holding out the photograph. She studies it kindly. “Sweet,” she says. “Whose is she?”"
+  :gerald   | :partly => "She's hugging you before the hatch is fully open. “A daughter!” she says. “And then something else, which I'm afraid I just agreed to.”"
+  :gerald   | :wholly => "She's waiting at the hatch. “You'll be terrible for a month,” she says, “and then you'll be wonderful. Show me the photograph.”"
+  :dead_air | :missed => "You float in with your heart going like a pump. “Good talk,” says Noor. “I think I got most of it.”"
+  :dead_air | :partly => "She doesn't quite look at you. “There was one part that I'm fairly sure of,” she says. “I'd like to hear it anyway.”"
+  :dead_air | :wholly => "For a while, neither of you says anything, though you finally can. “Second week,” says Noor. “I was slower than you.”"
 }
 
 pub fn Story.next(self) -> Story? { Story.all.get(Int(self) + 1) }

@@ -1,0 +1,49 @@
+import ./helpers { mimed, obvious_monday, solution }
+
+fn monday(gestures: [Gesture]) -> Transcripts { Transcripts(:drip, mimed(:supper, gestures)) }
+
+// Monday's solution, with one gesture changed.
+fn monday_but(panel: Int, gesture: Gesture) -> Transcripts {
+  var gestures = solution(:drip)
+  gestures[panel] = gesture
+  monday(gestures)
+}
+
+test "the outcome goes by the personal matter alone" {
+  expect outcome(:drip, monday(solution(:drip))) == :wholly
+  expect outcome(:drip, monday_but(2, :wrist)) == :wholly
+  expect outcome(:drip, monday_but(8, :thumb)) == :partly
+  expect outcome(:drip, monday(obvious_monday)) == :missed
+}
+
+test "a guess can be right, early, late, or about a parting that never came" {
+  expect verdict(5, 5) == "You found the very moment."
+  expect verdict(4, 5) == "You guessed panel 5, but she was still with you then."
+  expect verdict(6, 5)
+    == "You guessed panel 7, but it had already happened, quietly, 1 panel earlier."
+  expect verdict(none, 0) == "You thought that she had followed every word. So did she."
+  expect verdict(0, none) == "You suspected panel 1, but she was with you all the way."
+  expect verdict(none, none) == "You said that you never parted, and you were right."
+}
+
+test "a misreading is explained by the topic that she kept, or the one that she left" {
+  expect explanation(5, :drip, monday(obvious_monday))
+    == "She was thinking about the valve, where Soar means “spraying away”."
+  expect explanation(0, :drip, monday_but(0, :soar))
+    == "She was thinking about supper, where Soar means nothing. So she took it for “an astronaut like you”, and a change of subject."
+}
+
+test "there's always a remedy for the parting, and following them ends in agreement" (
+  story: Story,
+  gestures: [Gesture; 12],
+) {
+  var conversation = mimed(story.opening, gestures), mended = -1
+  while Transcripts(story, conversation).parting() is some(panel) {
+    expect panel > mended
+    remedy = remedies(panel, story, Transcripts(story, conversation))[0]
+    expect conversation.mime(panel, remedy)
+    mended = panel
+  }
+
+  expect conversation.has_done(story.repair)
+}
