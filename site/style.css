@@ -14,6 +14,8 @@
   --teal: #4fc4b5;
   --red: #e2483d;
   --rust: #a8321c;
+  --your-ink: #c8501a;
+  --her-ink: #13756b;
   --serif: "Iowan Old Style", "Palatino Linotype", Palatino, Georgia, "Liberation Serif", serif;
   --font-heading: var(--serif);
   --font-size: 15px;
@@ -41,9 +43,10 @@ html, body { background: var(--night) }
 .window { display: grid; grid-template-columns: minmax(0, 8fr) minmax(22rem, 4.6fr); grid-template-rows: auto 1fr; gap: 0.9rem 2rem; align-items: start }
 .beside { grid-row: span 2 }
 
-main > section { margin-top: 2rem }
+.so-far { margin-top: 2rem }
 hgroup { margin-bottom: 1rem }
 hgroup h2 { margin: 0; font-size: 1.4rem; letter-spacing: 0 }
+hgroup .eyebrow { color: var(--gold) }
 hgroup p { max-width: 46rem; margin: 0.2rem 0 0; color: var(--mist) }
 
 .eyebrow { margin: 0; color: var(--gold); font: 700 0.75rem/1.6 var(--font-sans); letter-spacing: 0.1em; text-transform: uppercase }
@@ -67,4 +70,11 @@ hgroup p { max-width: 46rem; margin: 0.2rem 0 0; color: var(--mist) }
   .page { padding-inline: 0.75rem }
   .window { grid-template-columns: minmax(0, 1fr) }
   .beside { grid-row: auto }
+}
+
+@media print {
+  :root { color-scheme: light }
+  html, body { background: none }
+  .page { padding: 0; color: var(--ink) }
+  .masthead h1 em { color: inherit }
 }

@@ -1,11 +1,13 @@
 // The state of the game, and everything that the player can do to it.
 import ./comic { Panel, Rethink }
-import ./conversation { Conversation }
 import ./gestures { Gesture }
-import ./stories { Story }
+import ./walk { Place, Walk }
 
-pub var story = Story.drip
-pub var conversation = Conversation(Story.drip.opening)
+var walk = Walk(:drip)
+
+pub live story = @walk.story
+pub live conversation = @walk.conversation
+pub live place = @walk.place
 
 // The earlier panel that you've gone back to.
 pub var revisiting: Int? = none
@@ -52,7 +54,7 @@ pub fn mime() {
   panel = @choosing else return
   gesture = @rehearsing else return
   before = copy @conversation
-  if not @conversation.mime(panel, gesture) { return }
+  if not @walk.mime(panel, gesture) { return }
 
   carry_on()
   @just_mimed = panel
@@ -64,13 +66,34 @@ pub fn revisit(panel: Int) {
   @revisiting = panel
 }
 
-// Drops whatever was half done, and returns to the end of the conversation.
+// Goes back outside, from the ending, to correct a panel.
+pub fn return_to(panel: Int) {
+  go(:window)
+  revisit(panel)
+}
+
+pub fn go(place: Place) {
+  @walk.go(place)
+  forget_choices()
+  show(if place == :window { "stage" } else { "heading" })
+  Window.scroll_into_view("top")
+}
+
+// Returns to the end of the conversation.
 pub fn carry_on() {
+  forget_choices()
+  show("stage")
+}
+
+fn show(id: Str) {
+  Window.focus(id)
+  Window.scroll_into_view(id)
+}
+
+fn forget_choices() {
   @revisiting = none
   @just_mimed = none
   @rethink = none
   @rehearsing = none
   @is_hint_shown = false
-  Window.focus("stage")
-  Window.scroll_into_view("stage")
 }

@@ -44,3 +44,10 @@ pub fn correct(tab: BrowserTab, panel: Int, gesture: Gesture) {
 }
 
 pub fn gestures_in_strip(tab: BrowserTab) -> List<Text> { tab.texts(css(".strip .gesture")) }
+
+// Plays every panel, and goes inside with the guess that you never parted.
+pub fn finish(tab: BrowserTab, gestures: [Gesture]) {
+  play(tab, gestures)
+  tab.click("Go to the hatch")
+  tab.click("We never parted")
+}

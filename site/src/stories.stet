@@ -79,9 +79,9 @@ pub type Outcome = missed | partly | wholly
 
 // What happens once you're inside.
 pub table epilogue(story: Story, outcome: Outcome) -> Str {
-  :drip     | :missed => "She has your helmet off before you can reach the catch, and starts talking. It takes you both a minute to notice that it's about something else."
-  :drip     | :partly => "She has your helmet off before you can reach the catch. “I got that you're leaving,” she says. “Then you lost me. Do the rest again, with your mouth.”"
-  :drip     | :wholly => "She has your helmet off before you can reach the catch. “Friday,” she says. “You might have picked a longer week.”"
+  :drip     | :missed => "She is talking before you even have your helmet off. It takes you both a minute to notice that it's about something else."
+  :drip     | :partly => "She doesn't wait for you to get your helmet off. “I got that you're leaving,” she says. “Then you lost me. Do the rest again, with your mouth.”"
+  :drip     | :wholly => "She doesn't wait for you to get your helmet off. “Friday,” she says. “You might have picked a longer week.”"
   :gerald   | :missed => "You come through the hatch holding out the photograph. She studies it kindly. “Sweet,” she says. “Whose is she?”"
   :gerald   | :partly => "She's hugging you before the hatch is fully open. “A daughter!” she says. “And then something else, which I'm afraid I just agreed to.”"
   :gerald   | :wholly => "She's waiting at the hatch. “You'll be terrible for a month,” she says, “and then you'll be wonderful. Show me the photograph.”"

@@ -1,7 +1,8 @@
 // One picture: you outside, Noor inside, and the window between you.
 import ../deeds { Deed }
 import ../gestures { Gesture }
-import ../replies { Reply }
+import ../replies { Mood, Reply, Stance }
+import ../stories { Outcome }
 import ./cabin { Cabin, Clutter }
 import ./figure { You }
 import ./portrait { Noor }
@@ -34,6 +35,31 @@ pub view Scene(panel: Int, gesture: Gesture?, reply: Reply, deeds: [Deed], ...sv
     <g transform="translate(196 206) rotate(3)">
       <g class="floating"><You key={(panel, gesture)} pose={pose}/></g>
     </g>
+  </svg>
+}
+
+// The last picture, with both of you on the same side of the glass.
+pub view Reunion(outcome: Outcome, deeds: [Deed]) {
+  (gesture, stance, mood) = match outcome {
+    :missed => (Gesture.thumb, Stance.hand_on_head, Mood.worried)
+    :partly => (Gesture.heart, Stance.shrug, Mood.pleased)
+    :wholly => (Gesture.thumb, Stance.thumb_up, Mood.delighted)
+  }
+
+  <svg viewBox="0 0 800 450" role="img" aria-label="You and Noor, together in the cabin">
+    <Space panel={12}/>
+    <Cabin deeds={deeds}/>
+    <g transform="translate(606 272) scale(-0.8 0.8)">
+      <g class="floating her"><Noor stance={stance} mood={mood}/></g>
+    </g>
+    <g transform="translate(414 262) scale(0.74) rotate(-5)">
+      <g class="floating"><You pose={Pose { ..poses.pose_of(gesture), marks: "" }}/></g>
+    </g>
+    <Clutter deeds={deeds}/>
+    <Hull/>
+    <path class="tether" d="M130 250C60 300 120 380 190 370S270 440 298 416"/>
+    <circle class="anchor" cx="130" cy="250" r="7"/>
+    <circle class="anchor" cx="300" cy="414" r="9"/>
   </svg>
 }
 

@@ -1,0 +1,134 @@
+// The ending, which prints the two understandings side by side.
+import ../debrief
+import ../game
+import ../replies { reply_to }
+import ../stories { epilogue }
+import ../art/figure { GestureIcon }
+import ../art/scene { Reunion }
+import ../transcripts { Line, Transcripts }
+
+pub view Ending(guess: Size?) {
+  live both = Transcripts(game.story, game.conversation)
+  live outcome = debrief.outcome(game.story, @both)
+  parting = @both.parting()
+
+  <article class="ending">
+    <header>
+      <div class="picture"><Reunion outcome={@outcome} deeds={game.deeds}/></div>
+      <div class="news">
+        <p class="eyebrow">"{game.story.day}, inside"</p>
+        <h2 id="heading" tabindex="-1">
+          if parting is some(panel) {
+            "You parted ways at panel {panel + 1}."
+          } else {
+            "It was the same conversation."
+          }
+        </h2>
+        <p class="verdict">{debrief.verdict(guess, parting)}</p>
+        <p class="epilogue">{epilogue(game.story, @outcome)}</p>
+        <Score both={@both}/>
+      </div>
+    </header>
+    <div class="printout">
+      <div class="transcripts">
+        <Transcript both={@both} is_hers={false}/>
+        <Transcript both={@both} is_hers={true}/>
+      </div>
+      if parting is some(panel) { <Parting panel={panel} both={@both}/> }
+      <Aftermath/>
+    </div>
+    <footer>
+      <button class="ghost" on.click={Window.print()}>"Print both versions"</button>
+      if parting is some(panel) {
+        <button class="primary" on.click={game.return_to(panel)}>
+          "Go back out to panel {panel + 1}"
+        </button>
+      } else {
+        <button on.click={game.go(:window)}>"Back to the window"</button>
+      }
+    </footer>
+  </article>
+}
+
+view Score(both: Transcripts) {
+  matter = both.tally(topic: game.story.matter)
+  all = both.tally()
+
+  <dl class="score">
+    <div>
+      <dt>"The repair"</dt>
+      <dd>
+        if game.conversation.has_done(game.story.repair) { "Done" } else { "Not done" }
+      </dd>
+    </div>
+    <div><dt>"The other thing"</dt><dd>"{matter.understood} of {matter.total} lines"</dd></div>
+    <div><dt>"In agreement"</dt><dd>"{all.understood} of {all.total} panels"</dd></div>
+    <div><dt>"Corrections"</dt><dd>"{game.conversation.corrections}"</dd></div>
+  </dl>
+}
+
+// Each is a list that reads by itself. A subgrid keeps the two level, line for line.
+view Transcript(both: Transcripts, is_hers: Bool) {
+  <section class={if is_hers { "hers" } else { "yours" }}>
+    <h3>
+      if is_hers { "What Noor understood" } else { "What you meant" }
+    </h3>
+    <ol>
+      for panel, line in if is_hers { both.hers } else { both.yours } key panel {
+        <li class.apart={not both.agree_at(panel)} class.parting={both.parting() == panel}>
+          <Mimed panel={panel} line={line}/>
+          <div>
+            <p class="words">"“{line.meaning.words}”"</p>
+            if is_hers {
+              <p class="aside">"Her answer meant: " <i>{reply_to(line.meaning).meant}</i></p>
+            } else if both.parting() == panel {
+              <p class="here">"Here you parted ways"</p>
+            }
+            if is_hers and not both.agree_at(panel) {
+              <span class="sr-only">"You didn't mean that."</span>
+            }
+          </div>
+        </li>
+      }
+    </ol>
+  </section>
+}
+
+view Mimed(panel: Int, line: Line) {
+  <div class="mimed">
+    <GestureIcon gesture={line.gesture}/>
+    <span class="gesture">"{panel + 1}. {line.gesture.label}"</span>
+  </div>
+}
+
+view Parting(panel: Size, both: Transcripts) {
+  remedies = debrief.remedies(panel, game.story, both).map(gesture => gesture.label)
+
+  <section class="note why">
+    <h3>"What happened in panel {panel + 1}"</h3>
+    <p>{debrief.explanation(panel, game.story, both)}</p>
+    <details>
+      <summary>"What would have worked?"</summary>
+      <p>"{remedies.join(" or ")}."</p>
+    </details>
+  </section>
+}
+
+view Aftermath() {
+  <section class="note aftermath">
+    <h3>"What can't be taken back"</h3>
+    if game.deeds.is_empty() {
+      <p>"Nothing. She never lifted a finger, except to answer."</p>
+    }
+    <ul>
+      for deed in game.deeds {
+        <li>
+          {deed.account}
+          if not debrief.was_wanted(deed, game.story) {
+            " " <b class="deed">"You never asked for that."</b>
+          }
+        </li>
+      }
+    </ul>
+  </section>
+}

@@ -1,0 +1,100 @@
+import test_tabs { css, open_tab }
+import ../gestures { Gesture }
+import ../helpers { correct, finish, marks_on_stage, obvious_monday, play, solution }
+
+with test_tabs
+
+test "the hatch is reached only after the last panel, and asks for a guess" {
+  tab = open_tab("/")
+  play(tab, obvious_monday[..11])
+  expect not tab.is_visible("Go to the hatch")
+  play(tab, [:thumb])
+  tab.click("Go to the hatch")
+  expect tab.is_focused(css("#heading")) and tab.is_disabled("Pick a panel")
+  tab.click("Suspect panel 9")
+  tab.click("Suspect panel 6")
+  tab.click("It was panel 6")
+  expect tab.texts(css("#heading")) == ["You parted ways at panel 6."]
+  expect tab.texts(css(".verdict")) == ["You found the very moment."]
+}
+
+test "the ending prints both understandings, with the same gestures in the same order" {
+  tab = open_tab("/")
+  finish(tab, obvious_monday)
+  gestures: List<Text> = [
+    "1. Point", "2. Flutter", "3. Pinch", "4. Twist", "5. Thumbs up", "6. Soar", "7. Tap wrist",
+    "8. Cross arms", "9. Hand on heart", "10. Cradle", "11. Palm on glass", "12. Thumbs up",
+  ]
+  expect tab.texts(css(".yours .gesture")) == gestures
+  expect tab.texts(css(".hers .gesture")) == gestures
+  expect tab.texts(css(".yours .apart .words")) == [
+    "“I'm flying home.”",
+    "“I leave on Friday.”",
+    "“I won't be coming back up.”",
+    "“I'm sorry I didn't tell you sooner.”",
+  ]
+  expect tab.texts(css(".hers .apart .words")) == [
+    "“Now it's all spraying off into space.”",
+    "“We have about five minutes left.”",
+    "“Nothing can stop it now.”",
+    "“It's getting into my suit.”",
+  ]
+  expect tab.texts(css(".hers .parting i")) == ["All of it? That's our whole supply."]
+}
+
+test "the ending gives the score, the reason and the damage" {
+  tab = open_tab("/")
+  finish(tab, obvious_monday)
+  expect tab.texts(css(".score dd")) == ["Done", "2 of 6 lines", "8 of 12 panels", "0"]
+  expect tab.has_text(css(".epilogue"), "it's about something else")
+  expect tab.is_visible("She was thinking about the valve, where Soar means “spraying away”.")
+  expect not tab.is_visible("Circle.")
+  tab.click("What would have worked?")
+  expect tab.is_visible("Circle.")
+  expect tab.texts(css(".aftermath li")) == [
+    "She cranks the red valve shut, and tags it.",
+    "She breaks the seal on the master alarm. You never asked for that.",
+  ]
+}
+
+test "going back out to correct it mends the transcript, but not the alarm" {
+  tab = open_tab("/")
+  finish(tab, obvious_monday)
+  tab.click("Go back out to panel 6")
+  expect tab.is_visible("Back at panel 6") and marks_on_stage(tab) == [:shut_valve, :pulled_alarm]
+  tab.click("Circle")
+  tab.click("Correct it")
+  correct(tab, 10, :flutter)
+  finish(tab, [])
+  expect tab.texts(css("#heading")) == ["It was the same conversation."]
+  expect tab.texts(css(".yours .words")) == tab.texts(css(".hers .words"))
+  expect tab.texts(css(".score dd")) == ["Done", "6 of 6 lines", "12 of 12 panels", "2"]
+  expect tab.count(css(".aftermath .deed")) == 2 and tab.count(css(".why")) == 0
+}
+
+test "twelve thumbs up repair nothing" {
+  tab = open_tab("/")
+  finish(tab, List.filled(12, Gesture.thumb))
+  expect tab.texts(css(".score dd")) == ["Not done", "0 of 6 lines", "0 of 12 panels", "0"]
+  expect tab.is_visible("Nothing. She never lifted a finger, except to answer.")
+}
+
+test "turning back at the hatch forgets the guess" {
+  tab = open_tab("/")
+  play(tab, solution(:drip))
+  tab.click("Go to the hatch")
+  tab.click("Suspect panel 2")
+  tab.click("Back to the window")
+  tab.click("Go to the hatch")
+  expect tab.is_disabled("Pick a panel")
+}
+
+test "the transcripts are side by side and level, even on a phone" {
+  tab = open_tab("/")
+  tab.resize(each(1280, 360), 800)
+  finish(tab, obvious_monday)
+  yours = tab.bounding_box(css(".yours li:last-child"))
+  hers = tab.bounding_box(css(".hers li:last-child"))
+  expect yours.y == hers.y and yours.x + yours.width <= hers.x
+  expect not tab.overflows_horizontally(css("html"))
+}

@@ -1,0 +1,21 @@
+.all-mimed { display: grid; gap: 0.9rem; justify-items: start }
+.all-mimed > * { margin: 0 }
+.all-mimed h2 { font: 600 2rem/1.15 var(--serif); letter-spacing: 0 }
+.all-mimed p:not(.eyebrow) { color: var(--mist); font: 1.15rem/1.45 var(--serif) }
+
+section { margin-top: 0.5rem }
+#heading { outline: none; font-size: 2rem }
+
+.guess {
+  position: sticky;
+  bottom: 0;
+  display: flex;
+  flex-wrap: wrap;
+  gap: 0.5rem;
+  margin-inline: -0.5rem;
+  padding: 0.75rem 0.5rem;
+  border-top: 1px solid var(--rule);
+  background: var(--night);
+}
+.guess .ghost { margin-right: auto }
+.primary { min-width: 10rem; font-weight: 700 }
