@@ -15,6 +15,9 @@ dd { font: 600 1.2rem var(--serif) }
 .printout { display: grid; grid-template-columns: 1fr 1fr; gap: 1.75rem 1.5rem; padding: 1.75rem 2rem; border-radius: 6px; background: var(--paper); color: var(--ink); font: 1.1rem/1.35 var(--serif) }
 h3 { margin-bottom: 0.4rem; color: inherit; font: 700 1.3rem var(--serif); letter-spacing: 0 }
 
+.chart { grid-column: 1 / -1 }
+.chart span { color: var(--voice) }
+
 .transcripts { display: grid; grid-column: 1 / -1; grid-template-columns: subgrid }
 .transcripts section { display: grid; grid-row: span 13; grid-template-rows: subgrid; min-width: 0 }
 .transcripts h3 { margin: 0; padding-bottom: 0.3rem; border-bottom: 4px solid var(--voice) }

@@ -6,6 +6,7 @@ import ../stories { epilogue }
 import ../art/figure { GestureIcon }
 import ../art/scene { Reunion }
 import ../transcripts { Line, Transcripts }
+import ./threads { Threads }
 
 pub view Ending(guess: Size?) {
   live both = Transcripts(game.story, game.conversation)
@@ -30,6 +31,16 @@ pub view Ending(guess: Size?) {
       </div>
     </header>
     <div class="printout">
+      <section class="chart">
+        <h3>
+          "What "
+          <span class="yours">"you"</span>
+          " and "
+          <span class="hers">"Noor"</span>
+          " each thought the topic was"
+        </h3>
+        <Threads both={@both}/>
+      </section>
       <div class="transcripts">
         <Transcript both={@both} is_hers={false}/>
         <Transcript both={@both} is_hers={true}/>
