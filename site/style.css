@@ -36,9 +36,7 @@ html, body { background: var(--night) }
 
 .page { max-width: 80rem; min-height: 100dvh; margin: 0 auto; padding: 0 1.5rem 3rem; background: none; color: var(--paper) }
 
-.masthead { display: flex; flex-wrap: wrap; gap: 0.5rem 1.5rem; align-items: center; padding: 0.9rem 0 }
-.masthead h1 { margin: 0 auto 0 0; font-size: 1.6rem; letter-spacing: 0 }
-.masthead h1 em { color: var(--gold) }
+[role="tabpanel"] { padding: 0 }
 
 .window { display: grid; grid-template-columns: minmax(0, 8fr) minmax(22rem, 4.6fr); grid-template-rows: auto 1fr; gap: 0.9rem 2rem; align-items: start }
 .beside { grid-row: span 2 }
@@ -76,5 +74,4 @@ hgroup p { max-width: 46rem; margin: 0.2rem 0 0; color: var(--mist) }
   :root { color-scheme: light }
   html, body { background: none }
   .page { padding: 0; color: var(--ink) }
-  .masthead h1 em { color: inherit }
 }

@@ -1,20 +1,26 @@
+import widgets/dialog
+import widgets/tabs
 import ./game
 import ./views/chooser { Chooser }
 import ./views/ending { Ending }
 import ./views/hatch { AllMimed, Hatch }
+import ./views/masthead { Masthead }
 import ./views/stage { Stage }
 import ./views/strip { Pips, Strip }
 
 view Page() {
   <div class="page dark" on.keydown.escape={if game.revisiting is not none { game.carry_on() }}>
-    <header id="top" class="masthead"><h1>"Thumbs Up " <em>"Through Glass"</em></h1></header>
+    <Masthead/>
     <main>
-      match game.place {
-        :window => <AtTheWindow/>
-        :hatch => <Hatch/>
-        :inside(guess) => <Ending guess={guess}/>
-      }
+      <tabs.Panel id="walks">
+        match game.place {
+          :window => <AtTheWindow key={game.story}/>
+          :hatch => <Hatch key={game.story}/>
+          :inside(guess) => <Ending key={game.story} guess={guess}/>
+        }
+      </tabs.Panel>
     </main>
+    <dialog.ConfirmDialog/>
   </div>
 }
 

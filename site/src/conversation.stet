@@ -1,5 +1,6 @@
 // What has passed through the glass: the gestures, and what Noor has done about them. It has no
 // record of what you meant.
+import json { Json }
 import ./deeds { Deed, deed_for }
 import ./gestures { Gesture }
 import ./meanings { Meaning, Topic }
@@ -19,11 +20,14 @@ pub type Conversation {
   claim @gestures.size <= panel_count
   claim every done in @done { done.panel < @gestures.size }
   // She never does the same thing twice.
+  // allow(slow-guard): There are only twelve deeds, so a longer list soon shows a repeat.
   claim every later in 0..@done.size {
     every earlier in 0..later { @done[earlier].deed != @done[later].deed }
   }
   // Nothing undoes what she has done, or changes when she did it.
   claim every method { (old self).done.is_prefix_of(@done) }
+
+pub Conversation is Json
 
 pub fn Conversation.new(opening: Topic) -> Conversation { Conversation { opening } }
 

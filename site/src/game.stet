@@ -1,11 +1,19 @@
 // The state of the game, and everything that the player can do to it.
+import storage
 import ./comic { Panel, Rethink }
 import ./gestures { Gesture }
+import ./logbook { Logbook }
+import ./stories { Story }
 import ./walk { Place, Walk }
 
-var walk = Walk(:drip)
+// Another tab may change the very panel that you were about to mime, so that drops your choices.
+live saved = storage.slot("logbook", Logbook {}, on.outside_change: forget_choices())
+live last_story = storage.slot("story", Story.drip)
 
-pub live story = @walk.story
+pub var story = @last_story.value
+
+pub live logbook = @saved.value
+live walk = @logbook.walk(@story)
 pub live conversation = @walk.conversation
 pub live place = @walk.place
 
@@ -54,7 +62,7 @@ pub fn mime() {
   panel = @choosing else return
   gesture = @rehearsing else return
   before = copy @conversation
-  if not @walk.mime(panel, gesture) { return }
+  change_walk((edit walk) => { _ = walk.mime(panel, gesture) })
 
   carry_on()
   @just_mimed = panel
@@ -73,21 +81,46 @@ pub fn return_to(panel: Int) {
 }
 
 pub fn go(place: Place) {
-  @walk.go(place)
+  change_walk((edit walk) => walk.go(place))
   forget_choices()
-  show(if place == :window { "stage" } else { "heading" })
-  Window.scroll_into_view("top")
+  show_place()
+}
+
+pub fn switch_to(story: Story) {
+  @story = story
+  @last_story.set(story)
+  forget_choices()
+}
+
+pub fn move_on_to(story: Story) {
+  switch_to(story)
+  show_place()
+}
+
+pub fn start_over(story: Story) {
+  @saved.change(logbook => logbook.record(Walk(story)))
+  move_on_to(story)
 }
 
 // Returns to the end of the conversation.
 pub fn carry_on() {
   forget_choices()
-  show("stage")
+  Window.focus("stage")
+  Window.scroll_into_view("stage")
 }
 
-fn show(id: Str) {
-  Window.focus(id)
-  Window.scroll_into_view(id)
+fn show_place() {
+  Window.focus(if @place == :window { "stage" } else { "heading" })
+  Window.scroll_into_view("top")
+}
+
+fn change_walk(change: pure fn(edit Walk)) {
+  current = @story
+  @saved.change(logbook => {
+    var changed = logbook.walk(current)
+    change(edit changed)
+    logbook.record(changed)
+  })
 }
 
 fn forget_choices() {

@@ -1,4 +1,5 @@
 // What you're trying to say on each of three spacewalks.
+import json { Json }
 import ./conversation { panel_count }
 import ./deeds { Deed }
 import ./meanings { Meaning, Topic }
@@ -9,6 +10,8 @@ pub table Story | day: Str   | title: Str | opening: Topic | repair: Deed | matt
   gerald        | "Tuesday"  | "Gerald"   | :valve         | :fixed_lamp  | :child
   dead_air      | "Thursday" | "Dead Air" | :home          | :fitted_fuse | :us
 }
+
+pub Story is Json
 
 // A line that you have to get across, with the narration that leads up to it.
 pub data Beat { lead_in: Text, meaning: Meaning }

@@ -1,4 +1,5 @@
 // One spacewalk: its conversation, and how far you've got toward hearing her side of it.
+import json { Json }
 import ./conversation { Conversation }
 import ./gestures { Gesture }
 import ./stories { Story }
@@ -18,6 +19,8 @@ pub type Walk {
   claim every method {
     (old self).conversation.done.is_prefix_of(@conversation.done)
   }
+
+pub Walk is Json
 
 pub fn Walk.new(story: Story) -> Walk { Walk { story, conversation: Conversation(story.opening) } }
 

@@ -57,6 +57,11 @@ pub view Ending(guess: Size?) {
       } else {
         <button on.click={game.go(:window)}>"Back to the window"</button>
       }
+      if game.story.next() is some(next) {
+        <button class.primary={parting is none} on.click={game.move_on_to(next)}>
+          "On to {next.day}"
+        </button>
+      }
     </footer>
   </article>
 }

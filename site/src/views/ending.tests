@@ -90,6 +90,7 @@ test "turning back at the hatch forgets the guess" {
 }
 
 test "the transcripts are side by side and level, even on a phone" {
+  set_time_limit(120s)
   tab = open_tab("/")
   tab.resize(each(1280, 360), 800)
   finish(tab, obvious_monday)

@@ -1,0 +1,120 @@
+import test_tabs { BrowserTab, css, open_tab }
+import ./helpers {
+  correct, finish, gestures_in_strip, marks_on_stage, obvious_monday, play, solution,
+}
+
+with test_tabs
+
+fn open_story(tab: BrowserTab, title: Str) { tab.click(css(".walk b", text: title)) }
+
+fn progress(tab: BrowserTab) -> List<Text> { tab.texts(css(".walk small")) }
+
+test "all three spacewalks can be played through, one after another" {
+  tab = open_tab("/")
+  finish(tab, solution(:drip))
+  tab.click("On to Tuesday")
+  finish(tab, solution(:gerald))
+  expect tab.has_text(css(".epilogue"), "Show me the photograph.")
+  tab.click("On to Thursday")
+  finish(tab, solution(:dead_air))
+  expect tab.has_text(css(".epilogue"), "Second week")
+  expect tab.count(css(".aftermath li")) == 2 and tab.count(css(".aftermath .deed")) == 0
+  expect progress(tab) == ["Monday · understood", "Tuesday · understood", "Thursday · understood"]
+}
+
+test "a reload doesn't undo a deed that a correction has left over" {
+  tab = open_tab("/")
+  open_story(tab, "Gerald")
+  play(tab, [:cradle, :circle])
+  correct(tab, 2, :cross)
+  tab.reload()
+  expect gestures_in_strip(tab) == ["Cradle", "Cross arms"]
+  expect marks_on_stage(tab) == [:picked_tomato]
+}
+
+test "a reload keeps the ending and the guess" {
+  tab = open_tab("/")
+  play(tab, obvious_monday)
+  expect progress(tab)[0] == "Monday · 12 of 12"
+  tab.click("Go to the hatch")
+  tab.click("Suspect panel 9")
+  tab.click("It was panel 9")
+  tab.reload()
+  expect tab.has_text(
+    css(".verdict"),
+    "You guessed panel 9, but it had already happened, quietly, 3 panels earlier.",
+  )
+  expect progress(tab)[0] == "Monday · misread"
+}
+
+test "switching spacewalks drops a half-made correction, and keeps each conversation" {
+  tab = open_tab("/")
+  play(tab, [:circle, :flutter])
+  tab.click("Go back to panel 2")
+  tab.click("Soar")
+  open_story(tab, "Dead Air")
+  expect tab.is_visible("Panel 1 of 12") and tab.is_disabled("Mime it")
+  expect marks_on_stage(tab).is_empty()
+  play(tab, [:pinch])
+  expect progress(tab) == ["Monday · 2 of 12", "Tuesday · new", "Thursday · 1 of 12"]
+  open_story(tab, "The Drip")
+  expect gestures_in_strip(tab) == ["Circle", "Flutter"] and marks_on_stage(tab) == [:heated_soup]
+}
+
+test "starting over asks first, and forgets only that spacewalk" {
+  tab = open_tab("/")
+  expect tab.is_disabled("Start over")
+  play(tab, [:circle])
+  open_story(tab, "Gerald")
+  play(tab, [:twist])
+  tab.click("Start over")
+  tab.click("Cancel")
+  expect marks_on_stage(tab) == [:shut_valve]
+  tab.click("Start over")
+  tab.click("Forget it all")
+  expect marks_on_stage(tab).is_empty()
+  expect progress(tab) == ["Monday · 1 of 12", "Tuesday · new", "Thursday · new"]
+}
+
+test "two tabs share one conversation, and neither undoes what the other had her do" {
+  first = open_tab("/")
+  second = open_tab("/")
+  second.click("Point")
+  play(first, [:circle])
+  expect second.is_visible("Panel 2 of 12") and second.is_disabled("Mime it")
+  correct(second, 1, :point)
+  expect gestures_in_strip(first) == ["Point"] and marks_on_stage(first) == [:heated_soup]
+
+  second.click("Go back to panel 1")
+  first.click("Start over")
+  first.click("Forget it all")
+  expect second.is_visible("Panel 1 of 12")
+}
+
+test "a save that breaks the rules is set aside, and the game starts fresh" {
+  tab = open_tab("/")
+  play(tab, [:point])
+  text = tab.stored(:local, "logbook") else panic("nothing was saved")
+  tab.store(
+    :local,
+    "logbook",
+    each("nonsense", text.replace("window", "hatch"), text.replace("supper", "us")),
+  )
+  tab.reload()
+  expect tab.is_visible("Panel 1 of 12")
+}
+
+test "the game goes on if the browser won't save it" {
+  tab = open_tab("/")
+  tab.set_storage_full(true)
+  play(tab, [:circle, :flutter])
+  correct(tab, 1, :point)
+  expect gestures_in_strip(tab) == ["Point", "Flutter"] and marks_on_stage(tab) == [:heated_soup]
+}
+
+test "random clicking never breaks the page" {
+  set_time_limit(120s)
+  tab = open_tab("/")
+  play(tab, obvious_monday[..each(0, 12)])
+  tab.run_random_steps(120)
+}

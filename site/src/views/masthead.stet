@@ -1,0 +1,64 @@
+// The title, the choice of spacewalk, and the buttons that apply wherever you are.
+import icons { Icon }
+import widgets/dialog
+import widgets/tabs
+import ../conversation { panel_count }
+import ../game
+import ../stories { Story }
+import ../transcripts { Transcripts }
+import ../walk { Walk }
+
+pub view Masthead() {
+  <header id="top">
+    <h1>"Thumbs Up " <em>"Through Glass"</em></h1>
+    <tabs.Tabs
+      id="walks"
+      class="walks"
+      aria-label="Spacewalks"
+      items={Story.all}
+      selected={game.story}
+      on.select={game.switch_to(value)}
+    >
+      view label(story) {
+        <span class="walk">
+          <b>{story.title}</b>
+          <small>"{story.day} · {progress(game.logbook.walk(story))}"</small>
+        </span>
+      }
+    </tabs.Tabs>
+    <div class="tools">
+      <button class="ghost" disabled={game.panels.is_empty()} on.click={await ask_to_start_over()}>
+        <Icon name={icons.rotate_ccw}/>"Start over"
+      </button>
+    </div>
+  </header>
+}
+
+// It gives nothing away until you've been inside.
+fn progress(walk: Walk) -> Text {
+  mimed = walk.conversation.gestures.size
+  if walk.place is :inside(_) {
+    if Transcripts(walk.story, walk.conversation).parting() is none {
+      "understood"
+    } else {
+      "misread"
+    }
+  } else if mimed == 0 {
+    "new"
+  } else {
+    "{mimed} of {panel_count}"
+  }
+}
+
+fn ask_to_start_over() {
+  story = game.story
+  detail = "This isn't a correction. The whole conversation is forgotten, and you begin with an untouched cabin."
+  if await dialog.confirm(
+    "Start {story.day} over?",
+    detail: detail,
+    accept: "Forget it all",
+    is_destructive: true,
+  ) {
+    game.start_over(story)
+  }
+}
