@@ -55,3 +55,14 @@ test "the hint marks the gestures that could mean the line, for that line only" 
   play(tab, [:soar])
   expect tab.count(css(".hinted")) == 0
 }
+
+test "closing the help with Escape leaves a correction as it was" {
+  tab = open_tab("/")
+  play(tab, [:point])
+  tab.click("Go back to panel 1")
+  tab.click("How to play")
+  expect tab.texts(css(".example dd"))
+    == ["“Would you heat up some soup?”", "“Turn it until it shuts.”", "“Screw his bulb back in.”"]
+  tab.press("escape")
+  expect tab.count(css(".example")) == 0 and tab.is_visible("Back at panel 1")
+}

@@ -7,8 +7,11 @@ import ../game
 import ../stories { Story }
 import ../transcripts { Transcripts }
 import ../walk { Walk }
+import ./help { Help }
 
 pub view Masthead() {
+  var is_help_open = false
+
   <header id="top">
     <h1>"Thumbs Up " <em>"Through Glass"</em></h1>
     <tabs.Tabs
@@ -27,11 +30,15 @@ pub view Masthead() {
       }
     </tabs.Tabs>
     <div class="tools">
+      <button class="ghost" on.click={@is_help_open = true}>
+        <Icon name={icons.circle_question_mark}/>"How to play"
+      </button>
       <button class="ghost" disabled={game.panels.is_empty()} on.click={await ask_to_start_over()}>
         <Icon name={icons.rotate_ccw}/>"Start over"
       </button>
     </div>
   </header>
+  if @is_help_open { <Help on.close={@is_help_open = false}/> }
 }
 
 // It gives nothing away until you've been inside.
