@@ -6,6 +6,7 @@
   --ink: #141a2e;
   --night: #0d1226;
   --space: #182248;
+  --tile: #26335f;
   --rule: #39467a;
   --mist: #b3bddc;
   --paper: #fbf3df;
@@ -25,8 +26,8 @@
   --background: var(--night);
   --card: var(--space);
   --popover: var(--space);
-  --accent: #26335f;
-  --secondary: #26335f;
+  --accent: light-dark(#e4e8f4, var(--tile));
+  --secondary: light-dark(#e4e8f4, var(--tile));
   --muted: var(--space);
   --muted-foreground: var(--mist);
   --border: var(--rule);
@@ -43,6 +44,7 @@ html, body { background: var(--night) }
 
 .so-far { margin-top: 2rem }
 hgroup { margin-bottom: 1rem }
+h2 { font-family: var(--serif) }
 hgroup h2 { margin: 0; font-size: 1.4rem; letter-spacing: 0 }
 hgroup .eyebrow { color: var(--gold) }
 hgroup p { max-width: 46rem; margin: 0.2rem 0 0; color: var(--mist) }
@@ -64,7 +66,7 @@ hgroup p { max-width: 46rem; margin: 0.2rem 0 0; color: var(--mist) }
 
 .deed { color: var(--rust); font-weight: 700 }
 
-@media (max-width: 56rem) {
+@media (max-width: 40rem), (max-width: 56rem) and (orientation: portrait) {
   .page { padding-inline: 0.75rem }
   .window { grid-template-columns: minmax(0, 1fr) }
   .beside { grid-row: auto }

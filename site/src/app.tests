@@ -66,3 +66,21 @@ test "closing the help with Escape leaves a correction as it was" {
   tab.press("escape")
   expect tab.count(css(".example")) == 0 and tab.is_visible("Back at panel 1")
 }
+
+test "a panel can be mimed with the keyboard alone" {
+  tab = open_tab("/")
+  tab.focus("Point")
+  tab.press("right")
+  expect tab.is_checked("Circle")
+  tab.press("enter")
+  expect tab.is_visible("Panel 2 of 12") and tab.is_focused(css("#stage"))
+}
+
+test "on a phone, the button to mime is on the screen as soon as a gesture is picked" {
+  tab = open_tab("/")
+  tab.resize(360, 700)
+  tab.click("Point")
+  button = tab.bounding_box("Mime it")
+  expect button.y + button.height <= 700.0
+  expect not tab.overflows_horizontally(css("html"))
+}

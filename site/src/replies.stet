@@ -89,5 +89,5 @@ pub table reply_to(meaning: Meaning) -> Reply {
   :door_key      => reply(:hand_on_heart, :tender, "She closes her hand on nothing, and puts it in her pocket.", "I'd like a door. I'd like yours.")
   :no_answer     => reply(:arms_folded, :wry, "She gives you a look that you've never seen before.", "I fully intend to.")
   :and_you       => reply(:palm_out, :tender, "She lines her hand up with yours, finger by finger.", "Yes, you idiot.")
-  :marry_me      => reply(:both_thumbs, :tearful, "She nods and nods. You'd expected her to be sadder.", "It's very sudden. Yes.")
+  :marry_me      => reply(:both_thumbs, :tearful, "She nods and nods, and can't decide whether to cry.", "It's very sudden. Yes.")
 }

@@ -72,8 +72,8 @@ pub fn Story.beats(self) -> [Beat; panel_count] {
 }
 
 pub table prologue(story: Story) -> Str {
-  :drip     => "The radio is dead, and you're on the wrong side of the airlock. You knock. Noor drifts over, thinking about supper."
-  :gerald   => "The radio is still dead, and you still owe her a reason. You knock. Noor has had one eye on that valve all night."
+  :drip     => "The radio is dead, and you have two things to tell Noor: a small one about a valve, and a large one about your life. You knock. She drifts over, thinking about supper."
+  :gerald   => "The radio is still dead, the tomato plant looks ill, and you haven't told her why you're leaving. You knock. Noor has had one eye on that valve all night."
   :dead_air => "It's your last spacewalk, and the last hour with nobody listening. You knock. Noor is brooding about your going home."
 }
 

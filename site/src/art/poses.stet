@@ -104,7 +104,7 @@ pub fn pose_of(gesture: Gesture) -> Pose {
     }
     :palm => Pose {
       leading: arm((104, 38), (146, 2), :open, 14),
-      marks: "M118 -60a50 50 0 0 1 66 0M196 -42a50 50 0 0 1 -4 44",
+      marks: "M132 -66l-6 -14M158 -70v-16M184 -64l8 -14",
     }
     :thumb => Pose {
       leading: arm((80, 52), (116, 24), :thumb, 84, motion: :jab),

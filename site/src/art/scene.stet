@@ -22,18 +22,21 @@ fn scatter_stars() -> Text {
 pub view Scene(panel: Int, gesture: Gesture?, reply: Reply, deeds: [Deed], ...svg) {
   pose = gesture.map(shown => poses.pose_of(shown)) else Pose {}
 
+  // A figure is drawn afresh whenever this changes, which makes it go through its motions again.
+  moment = "{panel} {gesture?.name else ""} {reply.seen}"
+
   <svg viewBox="0 0 800 450" data-gesture={gesture?.name} ...>
     <Space panel={panel}/>
     <Cabin deeds={deeds}/>
     <g transform="translate(532 248) scale(-0.98 0.98)">
-      <g class="floating her"><Noor stance={reply.stance} mood={reply.mood}/></g>
+      <g class="floating her"><Noor key={moment} stance={reply.stance} mood={reply.mood}/></g>
     </g>
     <Clutter deeds={deeds}/>
     <Hull/>
     <path class="tether" d="M180 310C40 300 60 400 170 410S270 440 298 416"/>
     <circle class="anchor" cx="300" cy="414" r="9"/>
     <g transform="translate(196 206) rotate(3)">
-      <g class="floating"><You key={(panel, gesture)} pose={pose}/></g>
+      <g class="floating"><You key={moment} pose={pose}/></g>
     </g>
   </svg>
 }

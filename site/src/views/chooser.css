@@ -1,9 +1,10 @@
 .chooser { display: grid; gap: 0.75rem; max-width: none }
 p, h2, ul { margin: 0 }
 
-header { display: grid; gap: 0.15rem; align-content: start; min-height: 7.4rem }
+header { display: grid; gap: 0.15rem; align-content: start; min-height: 8rem }
 .lead-in { color: var(--mist); font: italic 1rem/1.3 var(--serif) }
 h2 { color: var(--paper); font: 600 1.6rem/1.2 var(--serif); letter-spacing: 0 }
+h2 small { display: block; margin-top: 0.2rem; color: var(--mist); font: 600 0.8rem/1.4 var(--font-sans) }
 
 .gestures { display: grid; grid-template-columns: repeat(4, minmax(0, 1fr)); gap: 0.5rem }
 
@@ -14,11 +15,11 @@ h2 { color: var(--paper); font: 600 1.6rem/1.2 var(--serif); letter-spacing: 0 }
   overflow: hidden;
   border: 2px solid transparent;
   border-radius: 10px;
-  background: #26335f;
+  background: var(--tile);
   cursor: pointer;
   transition: background 0.15s, border-color 0.15s;
 }
-.tile:hover { --beats: infinite; background: #31417a }
+.tile:hover { --beats: 6; background: #31417a }
 .tile.hinted { border-color: var(--teal) }
 .tile:has(:checked) { border-color: var(--gold); background: #31417a }
 .tile:has(:focus-visible) { outline: 2px solid var(--paper); outline-offset: 2px }
@@ -27,6 +28,7 @@ h2 { color: var(--paper); font: 600 1.6rem/1.2 var(--serif); letter-spacing: 0 }
 .tile:has(:checked) .name { background: var(--gold); color: var(--ink) }
 .flag { position: absolute; top: 0; left: 0; padding: 0 0.35rem; border-bottom-right-radius: 6px; background: var(--teal); color: var(--ink); font-size: 0.7rem; font-weight: 700 }
 
+.decide { display: grid; gap: 0.5rem }
 .senses { display: grid; gap: 0.35rem; align-content: start; min-height: 5.4rem; color: var(--mist); font-size: 0.9rem }
 .senses b { color: var(--paper) }
 ul { display: flex; flex-wrap: wrap; gap: 0.3rem; padding: 0; list-style: none }
@@ -35,15 +37,24 @@ li.intended { border-color: var(--gold); background: var(--gold); color: var(--i
 
 footer { display: flex; gap: 0.5rem; flex-wrap: wrap; margin: 0; padding: 0; border: 0 }
 footer .ghost { margin-right: auto }
-footer .primary { flex: 1 1 6rem; max-width: 12rem; font-weight: 700 }
+footer .primary { flex: 1 1 5rem; max-width: 12rem; font-weight: 700 }
 
 @media (prefers-reduced-motion: reduce) {
   .tile:hover { --beats: 0 }
 }
 
-@media (max-width: 40rem) {
+/* Where the chooser is below the stage, its buttons would be off the screen once you had picked. */
+@media (max-width: 40rem), (max-width: 56rem) and (orientation: portrait) {
   header, .senses { min-height: 0 }
+  .gestures { grid-template-columns: repeat(6, minmax(0, 1fr)) }
+  .decide.has-pick { position: sticky; z-index: 2; bottom: 0; padding: 0.5rem 0; border-top: 1px solid var(--rule); background: var(--night) }
+  .tile input { scroll-margin-bottom: 10rem }
+}
+
+@media (max-width: 40rem) {
+  .senses { font-size: 0.8rem }
+  footer .ghost { padding-inline: 0.2rem; font-size: 0.85rem }
   h2 { font-size: 1.3rem }
-  .gestures { gap: 0.3rem }
+  .gestures { grid-template-columns: repeat(4, minmax(0, 1fr)); gap: 0.3rem }
   .name { font-size: 0.7rem }
 }

@@ -20,34 +20,40 @@ pub view Chooser(panel: Int) {
         }
       </p>
       <p class="lead-in">{beat.lead_in}</p>
-      <h2 id="line">"“{beat.meaning.words}”"</h2>
+      <h2><small>"You want to say"</small> " " <span id="line">"“{beat.meaning.words}”"</span></h2>
     </header>
     <div class="gestures" role="radiogroup" aria-label="How will you mime it?">
       for gesture in Gesture.all {
         <Tile gesture={gesture} is_hinted={game.is_hint_shown and can_mean(gesture, beat.meaning)}/>
       }
     </div>
-    <div class="senses" aria-live="polite">
-      if game.picked is some(gesture) {
-        <Senses gesture={gesture} intended={beat.meaning}/>
-      } else {
-        <p>
-          "Pick a gesture to try it out. Each has several meanings, and Noor takes the one that fits what she thinks you're talking about."
-        </p>
-      }
+    <div class="decide" class.has-pick={game.picked is not none}>
+      <div class="senses" aria-live="polite">
+        if game.picked is some(gesture) {
+          <Senses gesture={gesture} intended={beat.meaning}/>
+        } else {
+          <p>
+            "Pick a gesture to try it out. Each has several meanings, and Noor takes the one that fits what she thinks you're talking about."
+          </p>
+        }
+      </div>
+      <Buttons is_correction={is_correction}/>
     </div>
-    <footer>
-      <button type="button" class="ghost" on.click={game.show_hint()}>
-        "Which could mean this?"
-      </button>
-      if is_correction {
-        <button type="button" on.click={game.carry_on()}>"Leave it"</button>
-      }
-      <button class="primary" disabled={game.rehearsing is none}>
-        if is_correction { "Correct it" } else { "Mime it" }
-      </button>
-    </footer>
   </form>
+}
+
+view Buttons(is_correction: Bool) {
+  <footer>
+    <button type="button" class="ghost" on.click={game.show_hint()}>
+      "Which could mean this?"
+    </button>
+    if is_correction {
+      <button type="button" on.click={game.carry_on()}>"Leave it"</button>
+    }
+    <button class="primary" disabled={game.rehearsing is none}>
+      if is_correction { "Correct it" } else { "Mime it" }
+    </button>
+  </footer>
 }
 
 view Tile(gesture: Gesture, is_hinted: Bool) {

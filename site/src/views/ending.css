@@ -29,7 +29,7 @@ li.apart { background: var(--wash) }
 li.apart .words { font-weight: 700 }
 li.parting { border-top: 3px dashed var(--rust) }
 .mimed { display: grid; flex: none; justify-items: center; width: 6.4rem; font: 600 0.72rem/1.5 var(--font-sans); white-space: nowrap }
-.mimed :global(svg) { width: 3.8rem; border-radius: 6px; background: #26335f }
+.mimed :global(svg) { width: 3.8rem; border-radius: 6px; background: var(--tile) }
 .aside { color: #4a5068; font-size: 0.85em }
 .here { color: var(--rust); font: 700 0.72rem/1.8 var(--font-sans); letter-spacing: 0.08em; text-transform: uppercase }
 
@@ -50,6 +50,7 @@ footer .primary { font-weight: 700 }
 @media screen and (max-width: 48rem) {
   header { grid-template-columns: minmax(0, 1fr) }
   h2 { font-size: 1.7rem }
+  .score { display: grid; grid-template-columns: 1fr 1fr }
   .printout { gap: 1.25rem 0.5rem; padding: 1rem 0.6rem; font-size: 0.95rem }
   h3 { font-size: 1rem }
   ol li { flex-direction: column; gap: 0.2rem; align-items: start; padding-inline: 0.35rem }

@@ -19,3 +19,8 @@ section { margin-top: 0.5rem }
 }
 .guess .ghost { margin-right: auto }
 .primary { min-width: 10rem; font-weight: 700 }
+
+@media (max-width: 40rem) {
+  #heading { font-size: 1.6rem }
+  .guess .primary { flex: 1 0 100% }
+}

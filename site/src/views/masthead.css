@@ -16,6 +16,11 @@ h1 em { color: var(--gold) }
   .walks :global([role="tab"]) { flex: 1; padding-inline: 0.2rem }
 }
 
+/* On a phone the buttons show only their icons, and keep their words for a screen reader. */
+@media screen and (max-width: 40rem) {
+  .tools span { position: absolute; width: 1px; height: 1px; overflow: hidden; clip-path: inset(50%) }
+}
+
 @media print {
   .walks, .tools { display: none }
   h1, h1 em { color: var(--ink) }

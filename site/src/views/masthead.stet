@@ -31,10 +31,10 @@ pub view Masthead() {
     </tabs.Tabs>
     <div class="tools">
       <button class="ghost" on.click={@is_help_open = true}>
-        <Icon name={icons.circle_question_mark}/>"How to play"
+        <Icon name={icons.circle_question_mark}/><span>"How to play"</span>
       </button>
       <button class="ghost" disabled={game.panels.is_empty()} on.click={await ask_to_start_over()}>
-        <Icon name={icons.rotate_ccw}/>"Start over"
+        <Icon name={icons.rotate_ccw}/><span>"Start over"</span>
       </button>
     </div>
   </header>

@@ -35,7 +35,7 @@ li > button, li > button:hover { position: absolute; inset: 0; width: 100%; heig
   padding: 0.15rem 0 0;
   border: 2px solid transparent;
   border-radius: 8px;
-  background: #26335f;
+  background: var(--tile);
   font-size: 0.75rem;
   font-weight: 700;
   text-align: center;
@@ -47,6 +47,6 @@ button.pip:hover { border-color: var(--orange) }
 .pip.blank { border: 2px dashed var(--rule); background: none; color: var(--mist) }
 .pip.next { border-color: var(--gold); color: var(--gold) }
 
-@media (max-width: 40rem) {
-  .pips { grid-template-columns: repeat(6, minmax(0, 1fr)) }
+@media (max-width: 56rem) {
+  .pips { grid-template-columns: repeat(auto-fill, minmax(3.4rem, 1fr)) }
 }

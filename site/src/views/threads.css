@@ -18,5 +18,5 @@ circle { fill: currentColor; stroke: currentColor; stroke-width: 3 }
 
 /* The chart shrinks with the window, so its words have to grow. */
 @media screen and (max-width: 48rem) {
-  text { font-size: 27px }
+  text { font-size: 24px }
 }
