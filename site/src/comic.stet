@@ -23,6 +23,9 @@ pub data Panel {
 pub fn panels(story: Story, conversation: Conversation) -> List<Panel> {
   claim result.map(panel => panel.gesture) == conversation.gestures
 
+  // Her answers come from her understanding, and owe nothing to the story.
+  claim every i, panel in result { panel.reply == reply_to(conversation.understood()[i]) }
+
   understood = conversation.understood()
   List.filled_by(understood.size, index => Panel {
     index,

@@ -14,6 +14,14 @@ pub fn Logbook.walk(self, story: Story) -> Walk {
 
 // Replaces the walk for this one's story.
 pub fn Logbook.record(edit self, walk: Walk) {
-  @walks.retain(other => other.story != walk.story)
-  @walks.push(walk)
+  claim @walk(walk.story) == walk
+  claim every story: Story {
+    story == walk.story or @walk(story) == (old self).walk(story)
+  }
+
+  if @walks.find_where(other => other.story == walk.story) is some(at) {
+    @walks[at] = walk
+  } else {
+    @walks.push(walk)
+  }
 }

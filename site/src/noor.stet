@@ -139,3 +139,13 @@ pub fn understand(opening: Topic, gestures: [Gesture]) -> List<Meaning> {
 
   understood
 }
+
+// A correction can't reach backward. If two runs of gestures begin alike, so do her readings.
+pub proof fn earlier_panels_stand(opening: Topic, was: [Gesture], now: [Gesture], panel: Int) {
+  require 0 <= panel < min(was.size, now.size)
+  require every i in 0..=panel { was[i] == now[i] }
+  claim understand(opening, was)[panel] == understand(opening, now)[panel]
+  decreases panel
+
+  if panel > 0 { earlier_panels_stand(opening, was, now, panel - 1) }
+}

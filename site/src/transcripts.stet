@@ -31,6 +31,11 @@ pub fn Transcripts.new(story: Story, conversation: Conversation) -> Transcripts 
   }
 }
 
+// What you meant can't leak into her side.
+pub proof fn intent_is_hidden(conversation: Conversation, one: Story, other: Story) {
+  claim Transcripts(one, conversation).hers == Transcripts(other, conversation).hers
+}
+
 pub fn Transcripts.agree_at(self, panel: Int) -> Bool {
   @yours[panel].meaning == @hers[panel].meaning
 }
