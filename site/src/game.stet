@@ -61,12 +61,14 @@ pub fn show_hint() { @is_hint_shown = true }
 pub fn mime() {
   panel = @choosing else return
   gesture = @rehearsing else return
-  before = copy @conversation
-  change_walk((edit walk) => { _ = walk.mime(panel, gesture) })
-
   carry_on()
   @just_mimed = panel
-  if panel < before.gestures.size - 1 { @rethink = comic.rethink(panel, before, @conversation) }
+  @rethink = change_walk((edit walk) => {
+    before = copy walk.conversation
+    has_later_panels = panel < before.gestures.size - 1
+    if not (walk.mime(panel, gesture) and has_later_panels) { return none }
+    some(comic.rethink(panel, before, walk.conversation))
+  })
 }
 
 pub fn revisit(panel: Int) {
@@ -114,12 +116,14 @@ fn show_place() {
   Window.scroll_into_view("top")
 }
 
-fn change_walk(change: pure fn(edit Walk)) {
+// The change is made to the newest saved walk, which another tab may have just written.
+fn change_walk<R: Owned>(change: pure fn(edit Walk) -> R) -> R {
   current = @story
   @saved.change(logbook => {
     var changed = logbook.walk(current)
-    change(edit changed)
+    answer = change(edit changed)
     logbook.record(changed)
+    answer
   })
 }
 

@@ -1,4 +1,6 @@
 import test_tabs { css, open_tab }
+import ../deeds { Deed }
+import ../gestures { Gesture }
 import ../helpers { correct, gestures_in_strip, marks_on_stage, obvious_monday, play }
 
 with test_tabs
@@ -76,4 +78,28 @@ test "a gesture that's being rehearsed doesn't follow you to another panel" {
   tab.click("Twist")
   tab.click("Go back to panel 1")
   expect not tab.is_checked("Twist") and tab.is_disabled("Correct it")
+}
+
+test "every deed leaves its own mark in the picture" {
+  deed = each(Deed.all)
+  tab = open_tab("/")
+  play(tab, route_to(deed))
+  expect marks_on_stage(tab) == [deed]
+  expect tab.texts(css("#stage .deed")) == [deed.account]
+}
+
+// The fewest gestures that get her to do it on Monday, and to do nothing else.
+table route_to(deed: Deed) -> List<Gesture> {
+  :heated_soup    => [:circle]
+  :loosed_chili   => [:pinch]
+  :shut_valve     => [:point, :twist]
+  :pulled_alarm   => [:point, :heart]
+  :fixed_lamp     => [:point, :cradle, :twist]
+  :picked_tomato  => [:point, :cradle, :circle]
+  :pruned_gerald  => [:point, :cradle, :pinch]
+  :fitted_fuse    => [:point, :circle, :pinch, :twist]
+  :inked_calendar => [:point, :circle, :wrist]
+  :blew_up_glove  => [:soar, :palm]
+  :made_ring      => [:point, :circle, :twist, :circle]
+  :drew_heart     => [:point, :circle, :twist, :palm]
 }
