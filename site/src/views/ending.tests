@@ -99,3 +99,18 @@ test "the transcripts are side by side and level, even on a phone" {
   expect yours.y == hers.y and yours.x + yours.width <= hers.x
   expect not tab.overflows_horizontally(css("html"))
 }
+
+test "the ending's pictures show the gestures that were mimed, and the cabin as she left it" {
+  tab = open_tab("/")
+  finish(tab, obvious_monday)
+  for side in [".yours", ".hers"] {
+    for panel, gesture in obvious_monday {
+      expect tab.attribute(css("{side} li:nth-child({panel + 1}) svg"), "data-gesture")
+        == gesture.name
+    }
+  }
+
+  expect tab.count(css(".picture [data-deed]")) == 2
+  expect tab.count(css(".picture [data-deed=pulled_alarm]")) == 1
+  expect tab.attribute(css(".picture .face"), "data-mood") == "worried"
+}

@@ -103,3 +103,16 @@ table route_to(deed: Deed) -> List<Gesture> {
   :made_ring      => [:point, :circle, :twist, :circle]
   :drew_heart     => [:point, :circle, :twist, :palm]
 }
+
+test "the stage, the strip and the small buttons all draw the panel that they name" {
+  tab = open_tab("/")
+  play(tab, obvious_monday[..7])
+  tab.click("Panel 6: Soar")
+  expect tab.texts(css("#stage .above span")) == ["You mean: “I'm flying home.”"]
+  expect tab.texts(css("#stage .panel-number")) == ["6"]
+  for place in ["#stage", ".strip .marked", ".pip[aria-current=true]"] {
+    expect tab.attribute(css("{place} svg"), "data-gesture") == "soar"
+  }
+
+  expect tab.attribute(css(".strip .marked .face"), "data-mood") == "stricken"
+}
