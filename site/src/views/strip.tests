@@ -26,6 +26,8 @@ test "a correction redraws her later replies, and leaves the alarm ringing" {
   tab = open_tab("/")
   play(tab, obvious_monday[..9])
   correct(tab, 6, :circle)
+  expect tab.texts(css("#stage .seen"))
+    == ["Her face falls. She looks down at the Earth for a while."]
   expect gestures_in_strip(tab)[5..] == ["Circle", "Tap wrist", "Cross arms", "Hand on heart"]
   expect tab.texts(css(".strip .seen"))[8] == "Her eyes fill. She waves it away."
   expect tab.texts(css(".rethink")) == [
