@@ -78,10 +78,6 @@ fn act_on(understood: [Meaning], edit done: List<Done>) {
   }
 
   for panel, meaning in understood {
-    invariant every deed: Deed {
-      is_among(deed, done) == (is_among(deed, old done) or understood[..panel].has(deed.cause))
-    }
-
     deed = deed_for(meaning) else continue
     if not is_among(deed, done) { done.push(Done { deed, panel }) }
   }

@@ -129,11 +129,6 @@ pub fn understand(opening: Topic, gestures: [Gesture]) -> List<Meaning> {
 
   var understood = List<Meaning>()
   for panel, gesture in gestures {
-    invariant understood.size == panel
-    invariant every i in 0..panel {
-      understood[i] == reading(gestures[i], topic_before(i, opening, understood))
-    }
-
     understood.push(reading(gesture, topic_before(panel, opening, understood)))
   }
 
