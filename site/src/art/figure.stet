@@ -70,5 +70,7 @@ pub view You(pose: Pose) {
 
 // You from the waist up, small enough for a button.
 pub view GestureIcon(gesture: Gesture) {
-  <svg viewBox="-130 -126 342 246" aria-hidden="true" data-gesture={gesture.name}><You pose={poses.pose_of(gesture)}/></svg>
+  <svg viewBox="-130 -126 342 246" aria-hidden="true" data-gesture={gesture.name}>
+    <You pose={poses.pose_of(gesture)}/>
+  </svg>
 }
