@@ -44,7 +44,7 @@ These hold for every story, and every run of gestures and corrections.
 
 - All that the page draws and says: the stage, the strip, the marks that her deeds leave, the chart, the printed transcripts, the score and the verdict on your guess.
 - That the buttons make the right changes, and that deeds survive a reload, a second tab and a browser that won't save. Two tabs that save within a few milliseconds of each other can still lose one move.
-- That every story can be understood word for word, that each has at least three lines where a fair gesture is misread, and that the gesture which the ending suggests does mend the parting.
+- Her table of readings, which the proofs take as given: that every story can be understood word for word, that each has at least three lines where a fair gesture is misread, and that the gesture which the ending suggests does mend the parting.
 
 The animation and the layout on paper aren't tested.
 

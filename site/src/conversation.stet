@@ -36,7 +36,14 @@ pub fn Conversation.is_complete(self) -> Bool { @gestures.size == panel_count }
 pub fn Conversation.has_done(self, deed: Deed) -> Bool { is_among(deed, @done) }
 
 // Her understanding isn't stored, so it can't be left over from before a correction.
-pub fn Conversation.understood(self) -> List<Meaning> { noor.understand(@opening, @gestures) }
+pub fn Conversation.understood(self) -> List<Meaning> {
+  claim result.size == @gestures.size
+  claim every i, gesture in @gestures {
+    result[i] == noor.reading(gesture, if i == 0 { @opening } else { result[i - 1].topic })
+  }
+
+  noor.understand(@opening, @gestures)
+}
 
 // Mimes the next panel, or corrects an earlier one. Returns false if that would change nothing, or
 // if the panel is out of reach.
