@@ -29,9 +29,18 @@ pub type Conversation {
 
 pub Conversation is Json
 
-pub fn Conversation.new(opening: Topic) -> Conversation { Conversation { opening } }
+pub fn Conversation.new(opening: Topic) -> Conversation {
+  claim result.opening == opening and result.corrections == 0
+  claim result.gestures.is_empty() and result.done.is_empty()
 
-pub fn Conversation.is_complete(self) -> Bool { @gestures.size == panel_count }
+  Conversation { opening }
+}
+
+pub fn Conversation.is_complete(self) -> Bool {
+  claim result == (@gestures.size == 12)
+
+  @gestures.size == panel_count
+}
 
 pub fn Conversation.has_done(self, deed: Deed) -> Bool { is_among(deed, @done) }
 
@@ -75,6 +84,13 @@ pub fn Conversation.mime(edit self, panel: Int, gesture: Gesture) -> Bool {
 
   act_on(noor.understand(@opening, @gestures), edit @done)
   true
+}
+
+// What a gesture makes of a conversation, for the claims of code that can also see a story.
+pub spec fn Conversation.after_miming(self, panel: Int, gesture: Gesture) -> Conversation {
+  var after = self
+  _ = after.mime(panel, gesture)
+  after
 }
 
 fn is_among(deed: Deed, done: [Done]) -> Bool { done.any(entry => entry.deed == deed) }

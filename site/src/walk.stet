@@ -15,19 +15,38 @@ pub type Walk {
   claim @conversation.opening == @story.opening
   // You can't leave the window, and learn her side, until you've mimed every panel.
   claim @place == :window or @conversation.is_complete()
-  // Moving about doesn't undo anything that she has done, either.
+  claim every method { @story == old @story }
+  // Nothing but a gesture gets through the glass.
+  claim every method except [mime] { @conversation == old @conversation }
+  // No change to a walk undoes anything that she has done.
   claim every method {
     (old self).conversation.done.is_prefix_of(@conversation.done)
   }
 
 pub Walk is Json
 
-pub fn Walk.new(story: Story) -> Walk { Walk { story, conversation: Conversation(story.opening) } }
+pub fn Walk.new(story: Story) -> Walk {
+  claim result.story == story and result.place == :window
+  claim result.conversation == Conversation(story.opening)
 
+  Walk { story, conversation: Conversation(story.opening) }
+}
+
+// Returns false if nothing changed.
 pub fn Walk.mime(edit self, panel: Int, gesture: Gesture) -> Bool {
+  spec before = old @conversation
+
+  // A walk knows what you meant, but Noor gets just the gesture that you made, in that panel.
+  claim @conversation
+    == if @place == :window { before.after_miming(panel, gesture) } else { before }
+  claim @place == old @place
+  claim result == (@conversation.gestures != before.gestures)
+
   @place == :window and @conversation.mime(panel, gesture)
 }
 
 pub fn Walk.go(edit self, place: Place) {
+  claim @place == if @conversation.is_complete() { place } else { :window }
+
   if @conversation.is_complete() { @place = place }
 }
