@@ -25,6 +25,30 @@ pub fn panels(story: Story, conversation: Conversation) -> List<Panel> {
 
   // Her answers come from her understanding, and owe nothing to the story.
   claim every i, panel in result { panel.reply == reply_to(conversation.understood()[i]) }
+  claim every i, panel in result {
+    panel.index == i and panel.intended == story.beats()[i].meaning
+  }
+
+  // A deed is drawn from its own panel on, whatever she now understands. Its caption is in that
+  // panel.
+  claim every i, panel in result {
+    every deed: Deed {
+      panel.cabin.has(deed) == conversation.done.any(done => done.deed == deed and done.panel <= i)
+    }
+  }
+
+  claim every i, panel in result {
+    every deed: Deed {
+      panel.prompted.any(entry => entry.deed == deed)
+        == conversation.done.any(done => done.deed == deed and done.panel == i)
+    }
+  }
+
+  claim every i, panel in result {
+    every entry in panel.prompted {
+      entry.is_left_over == (conversation.understood()[i] != entry.deed.cause)
+    }
+  }
 
   understood = conversation.understood()
   List.filled_by(understood.size, index => Panel {
@@ -38,6 +62,21 @@ pub fn panels(story: Story, conversation: Conversation) -> List<Panel> {
     }),
     cabin: conversation.done.filter(done => done.panel <= index).map(done => done.deed),
   })
+}
+
+// No run of gestures and corrections rubs a deed out of a panel's picture, or takes away its
+// caption. What's required here is what every method of a Conversation keeps.
+pub proof fn deeds_stay_drawn(story: Story, before: Conversation, after: Conversation) {
+  require before.done.is_prefix_of(after.done) and before.gestures.size <= after.gestures.size
+
+  spec now = panels(story, after)
+  claim every i, panel in panels(story, before) {
+    every deed in panel.cabin { now[i].cabin.has(deed) }
+  }
+
+  claim every i, panel in panels(story, before) {
+    every caption in panel.prompted { now[i].prompted.any(entry => entry.deed == caption.deed) }
+  }
 }
 
 // What can be seen to follow from a correction: the later panels that she now answers differently,

@@ -26,6 +26,7 @@ pub type Conversation {
   }
   // Nothing undoes what she has done, or changes when she did it.
   claim every method { (old self).done.is_prefix_of(@done) }
+  claim every method { (old self).gestures.size <= @gestures.size }
 
 pub Conversation is Json
 
@@ -42,7 +43,19 @@ pub fn Conversation.is_complete(self) -> Bool {
   @gestures.size == panel_count
 }
 
-pub fn Conversation.has_done(self, deed: Deed) -> Bool { is_among(deed, @done) }
+pub fn Conversation.has_done(self, deed: Deed) -> Bool {
+  claim result == any entry in @done { entry.deed == deed }
+
+  is_among(deed, @done)
+}
+
+// All that she has done, in the order that she did it.
+pub fn Conversation.deeds(self) -> List<Deed> {
+  claim result.size == @done.size
+  claim every i, entry in @done { result[i] == entry.deed }
+
+  @done.map(entry => entry.deed)
+}
 
 // Her understanding isn't stored, so it can't be left over from before a correction.
 pub fn Conversation.understood(self) -> List<Meaning> {
@@ -65,6 +78,7 @@ pub fn Conversation.mime(edit self, panel: Int, gesture: Gesture) -> Bool {
   claim @opening == old @opening
   claim if is_next { @gestures == before + [gesture] }
   claim if is_correction { @gestures == before.with_item_at(panel, gesture) }
+  claim @corrections == old @corrections + if is_correction { 1 } else { 0 }
 
   // She has acted on all that she now understands, and has done nothing new for any other reason.
   claim if result {
@@ -72,6 +86,9 @@ pub fn Conversation.mime(edit self, panel: Int, gesture: Gesture) -> Bool {
       @has_done(deed) == ((old self).has_done(deed) or @understood().has(deed.cause))
     }
   }
+
+  // A new deed belongs to the first panel that calls for it.
+  claim every entry in @done[(old @done).size..] { is_first_call_for(entry, @understood()) }
 
   if panel == @gestures.size and panel < panel_count {
     @gestures.push(gesture)
@@ -93,12 +110,19 @@ pub spec fn Conversation.after_miming(self, panel: Int, gesture: Gesture) -> Con
   after
 }
 
+spec fn is_first_call_for(entry: Done, understood: [Meaning]) -> Bool {
+  understood.get(entry.panel) == entry.deed.cause
+    and every earlier in 0..entry.panel { understood[earlier] != entry.deed.cause }
+}
+
 fn is_among(deed: Deed, done: [Done]) -> Bool { done.any(entry => entry.deed == deed) }
 
 fn act_on(understood: [Meaning], edit done: List<Done>) {
   claim every deed: Deed {
     is_among(deed, done) == (is_among(deed, old done) or understood.has(deed.cause))
   }
+
+  claim every entry in done[(old done).size..] { is_first_call_for(entry, understood) }
 
   for panel, meaning in understood {
     deed = deed_for(meaning) else continue

@@ -29,7 +29,7 @@ pub var rehearsing: Gesture? = none
 pub var is_hint_shown = false
 
 pub live panels = comic.panels(@story, @conversation)
-pub live deeds = @conversation.done.map(done => done.deed)
+pub live deeds = @conversation.deeds()
 
 // The panel that you're choosing a gesture for.
 pub live choosing: Int? = if @revisiting is some(panel) {

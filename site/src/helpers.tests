@@ -31,10 +31,12 @@ pub fn play(tab: BrowserTab, gestures: [Gesture]) {
   }
 }
 
-// The deeds whose marks are drawn on the stage, in the order of their table.
-pub fn marks_on_stage(tab: BrowserTab) -> List<Deed> {
-  Deed.all.filter(deed => tab.count(css("#stage [data-deed={deed.name}]")) == 1)
+// The deeds whose marks are drawn in one picture, in the order of their table.
+pub fn marks_in(tab: BrowserTab, picture: Str) -> List<Deed> {
+  Deed.all.filter(deed => tab.count(css("{picture} [data-deed={deed.name}]")) == 1)
 }
+
+pub fn marks_on_stage(tab: BrowserTab) -> List<Deed> { marks_in(tab, "#stage") }
 
 // Here a panel has the number that the player sees, which starts at 1.
 pub fn correct(tab: BrowserTab, panel: Int, gesture: Gesture) {

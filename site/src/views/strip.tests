@@ -1,7 +1,7 @@
 import test_tabs { css, open_tab }
 import ../deeds { Deed }
 import ../gestures { Gesture }
-import ../helpers { correct, gestures_in_strip, marks_on_stage, obvious_monday, play }
+import ../helpers { correct, gestures_in_strip, marks_in, marks_on_stage, obvious_monday, play }
 
 with test_tabs
 
@@ -35,6 +35,8 @@ test "a correction redraws her later replies, and leaves the alarm ringing" {
   ]
   expect tab.texts(css(".strip .rethought .panel-number")) == ["7", "8", "9"]
   expect marks_on_stage(tab) == [:shut_valve, :pulled_alarm, :inked_calendar]
+  expect marks_in(tab, ".strip li:nth-child(8)") == [:shut_valve, :inked_calendar]
+  expect marks_in(tab, ".strip li:nth-child(9)") == [:shut_valve, :pulled_alarm, :inked_calendar]
   expect tab.texts(css(".strip .deed")) == [
     "She cranks the red valve shut, and tags it.",
     "She rings Friday on the calendar, in ink.",
