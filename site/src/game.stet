@@ -4,10 +4,10 @@ import ./comic { Panel, Rethink }
 import ./gestures { Gesture }
 import ./logbook { Logbook }
 import ./stories { Story }
-import ./walk { Place, Walk }
+import ./walk { Place }
 
 // Another tab may change the very panel that you were about to mime, so that drops your choices.
-live saved = storage.slot("logbook", Logbook {}, on.outside_change: forget_choices())
+live saved = storage.slot("logbook", Logbook(), on.outside_change: forget_choices())
 live last_story = storage.slot("story", Story.drip)
 
 pub var story = @last_story.value
@@ -63,11 +63,14 @@ pub fn mime() {
   gesture = @rehearsing else return
   carry_on()
   @just_mimed = panel
-  @rethink = change_walk((edit walk) => {
-    before = copy walk.conversation
+  current = @story
+
+  // The change is made to the newest save, which another tab may have just written.
+  @rethink = @saved.change(logbook => {
+    before = logbook.walk(current).conversation
     has_later_panels = panel < before.gestures.size - 1
-    if not (walk.mime(panel, gesture) and has_later_panels) { return none }
-    some(comic.rethink(panel, before, walk.conversation))
+    if not (logbook.mime(current, panel, gesture) and has_later_panels) { return none }
+    some(comic.rethink(panel, before, logbook.walk(current).conversation))
   })
 }
 
@@ -83,7 +86,8 @@ pub fn return_to(panel: Int) {
 }
 
 pub fn go(place: Place) {
-  change_walk((edit walk) => walk.go(place))
+  current = @story
+  @saved.change(logbook => logbook.go(current, place))
   forget_choices()
   show_place()
 }
@@ -100,7 +104,7 @@ pub fn move_on_to(story: Story) {
 }
 
 pub fn start_over(story: Story) {
-  @saved.change(logbook => logbook.record(Walk(story)))
+  @saved.change(logbook => logbook.start_over(story))
   move_on_to(story)
 }
 
@@ -114,17 +118,6 @@ pub fn carry_on() {
 fn show_place() {
   Window.focus(if @place == :window { "stage" } else { "heading" })
   Window.scroll_into_view("top")
-}
-
-// The change is made to the newest saved walk, which another tab may have just written.
-fn change_walk<R: Owned>(change: pure fn(edit Walk) -> R) -> R {
-  current = @story
-  @saved.change(logbook => {
-    var changed = logbook.walk(current)
-    answer = change(edit changed)
-    logbook.record(changed)
-    answer
-  })
 }
 
 fn forget_choices() {

@@ -22,6 +22,16 @@ test "all three spacewalks can be played through, one after another" {
   expect progress(tab) == ["Monday · understood", "Tuesday · understood", "Thursday · understood"]
 }
 
+test "going on to a spacewalk that's already begun finds it as it was left" {
+  tab = open_tab("/")
+  open_story(tab, "Gerald")
+  play(tab, [:cradle, :circle])
+  open_story(tab, "The Drip")
+  finish(tab, solution(:drip))
+  tab.click("On to Tuesday")
+  expect gestures_in_strip(tab) == ["Cradle", "Circle"] and marks_on_stage(tab) == [:picked_tomato]
+}
+
 test "a reload doesn't undo a deed that a correction has left over" {
   tab = open_tab("/")
   open_story(tab, "Gerald")
@@ -30,6 +40,16 @@ test "a reload doesn't undo a deed that a correction has left over" {
   tab.reload()
   expect gestures_in_strip(tab) == ["Cradle", "Cross arms"]
   expect marks_on_stage(tab) == [:picked_tomato]
+}
+
+// Written by the first version of the page: Circle in Monday's first panel, corrected to Point.
+const first_version_save = `{"walks":[{"story":"drip","conversation":{"opening":"supper","gestures":["point"],"done":[{"deed":"heated_soup","panel":0}],"corrections":1},"place":"window"}]}`
+
+test "a save from the first version still opens, deeds and all" {
+  tab = open_tab("/")
+  tab.store(:local, "logbook", first_version_save)
+  tab.reload()
+  expect gestures_in_strip(tab) == ["Point"] and marks_on_stage(tab) == [:heated_soup]
 }
 
 test "a reload keeps the ending and the guess" {

@@ -1,23 +1,86 @@
 // What's kept in the browser: a walk for each story that has been begun.
 import json { Json }
+import ./gestures { Gesture }
 import ./stories { Story }
-import ./walk { Walk }
+import ./walk { Place, Walk }
 
-pub data Logbook { walks: List<Walk> = [] }
+// The walks are private, so that no other module can put one of its own making in their place.
+pub type Logbook { walks: List<Walk> = [] }
+  claim every pub method except [start_over] { keeps_deeds(old self, self) }
+
 pub Logbook is Json
+
+// Whatever she had done on any spacewalk is still done, in the same order and the same panels.
+pub spec fn keeps_deeds(was: Logbook, now: Logbook) -> Bool {
+  every story: Story {
+    was.walk(story).conversation.done.is_prefix_of(now.walk(story).conversation.done)
+  }
+}
+
+spec fn differs_only_in(story: Story, was: Logbook, now: Logbook) -> Bool {
+  every other: Story { other == story or now.walk(other) == was.walk(other) }
+}
+
+pub fn Logbook.new() -> Logbook {
+  claim every story: Story { result.walk(story) == Walk(story) }
+
+  Logbook {}
+}
 
 pub fn Logbook.walk(self, story: Story) -> Walk {
   claim result.story == story
+  claim if @walks.any(walk => walk.story == story) {
+    @walks.has(result)
+  } else {
+    result == Walk(story)
+  }
 
   @walks.first_where(walk => walk.story == story) else Walk(story)
 }
 
+// Returns false if nothing changed.
+pub fn Logbook.mime(edit self, story: Story, panel: Int, gesture: Gesture) -> Bool {
+  spec was = (old self).walk(story)
+  claim @walk(story).conversation
+    == if was.place == :window {
+      was.conversation.after_miming(panel, gesture)
+    } else {
+      was.conversation
+    }
+
+  claim @walk(story).place == was.place
+  claim result == (@walk(story).conversation.gestures != was.conversation.gestures)
+  claim differs_only_in(story, old self, self)
+
+  var changed = @walk(story)
+  has_changed = changed.mime(panel, gesture)
+  @record(changed)
+  has_changed
+}
+
+pub fn Logbook.go(edit self, story: Story, place: Place) {
+  spec conversation = (old self).walk(story).conversation
+  claim @walk(story).conversation == conversation
+  claim @walk(story).place == if conversation.is_complete() { place } else { :window }
+  claim differs_only_in(story, old self, self)
+
+  var changed = @walk(story)
+  changed.go(place)
+  @record(changed)
+}
+
+// The only change that loses a deed.
+pub fn Logbook.start_over(edit self, story: Story) {
+  claim @walk(story) == Walk(story)
+  claim differs_only_in(story, old self, self)
+
+  @record(Walk(story))
+}
+
 // Replaces the walk for this one's story.
-pub fn Logbook.record(edit self, walk: Walk) {
+fn Logbook.record(edit self, walk: Walk) {
   claim @walk(walk.story) == walk
-  claim every story: Story {
-    story == walk.story or @walk(story) == (old self).walk(story)
-  }
+  claim differs_only_in(walk.story, old self, self)
 
   if @walks.find_where(other => other.story == walk.story) is some(at) {
     @walks[at] = walk
