@@ -1,12 +1,21 @@
 import widgets/dialog
 import widgets/tabs
 import ./game
+import ./logbook { Logbook }
+import ./saves
 import ./views/chooser { Chooser }
 import ./views/ending { Ending }
 import ./views/hatch { AllMimed, Hatch }
 import ./views/masthead { Masthead }
 import ./views/stage { Stage }
 import ./views/strip { Pips, Strip }
+
+// Starting over is the logbook's only way to lose a deed, and it takes a yes from the player.
+claim before Logbook.start_over(_, _) { dialog.confirm returned true }
+
+// No handler goes around saves.stet, to write to storage or to show Noor a gesture.
+claim never uses Storage.set except [saves.mime, saves.go, saves.start_over, saves.remember]
+claim never uses Logbook.mime except [saves.mime]
 
 view Page() {
   <div class="page dark" on.keydown.escape={if game.revisiting is not none { game.carry_on() }}>

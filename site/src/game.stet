@@ -1,19 +1,13 @@
 // The state of the game, and everything that the player can do to it.
-import storage
 import ./comic { Panel, Rethink }
 import ./gestures { Gesture }
-import ./logbook { Logbook }
+import ./saves
 import ./stories { Story }
 import ./walk { Place }
 
-// Another tab may change the very panel that you were about to mime, so that drops your choices.
-live saved = storage.slot("logbook", Logbook(), on.outside_change: forget_choices())
-live last_story = storage.slot("story", Story.drip)
+pub var story = saves.last_story
 
-pub var story = @last_story.value
-
-pub live logbook = @saved.value
-live walk = @logbook.walk(@story)
+live walk = saves.logbook.walk(@story)
 pub live conversation = @walk.conversation
 pub live place = @walk.place
 
@@ -52,6 +46,8 @@ pub live picked: Gesture? = if @rehearsing is none and @revisiting is not none {
 
 // Picking what a panel already has isn't a correction, so there's nothing to rehearse.
 pub fn rehearse(gesture: Gesture) {
+  claim @rehearsing == gesture or (@rehearsing is none and @revisiting is not none)
+
   is_unchanged = @revisiting is not none and @staged?.gesture == gesture
   @rehearsing = if is_unchanged { none } else { gesture }
 }
@@ -59,19 +55,14 @@ pub fn rehearse(gesture: Gesture) {
 pub fn show_hint() { @is_hint_shown = true }
 
 pub fn mime() {
-  panel = @choosing else return
   gesture = @rehearsing else return
-  carry_on()
-  @just_mimed = panel
-  current = @story
 
-  // The change is made to the newest save, which another tab may have just written.
-  @rethink = @saved.change(logbook => {
-    before = logbook.walk(current).conversation
-    has_later_panels = panel < before.gestures.size - 1
-    if not (logbook.mime(current, panel, gesture) and has_later_panels) { return none }
-    some(comic.rethink(panel, before, logbook.walk(current).conversation))
-  })
+  // This comes first, since saving clears it if another tab turns out to have changed the walk.
+  @just_mimed = @choosing
+  panel = @choosing else return
+  @rethink = saves.mime(@story, panel, gesture)
+  reset_chooser()
+  show_stage()
 }
 
 pub fn revisit(panel: Int) {
@@ -86,15 +77,14 @@ pub fn return_to(panel: Int) {
 }
 
 pub fn go(place: Place) {
-  current = @story
-  @saved.change(logbook => logbook.go(current, place))
+  saves.go(@story, place)
   forget_choices()
   show_place()
 }
 
 pub fn switch_to(story: Story) {
   @story = story
-  @last_story.set(story)
+  saves.remember(story)
   forget_choices()
 }
 
@@ -104,13 +94,17 @@ pub fn move_on_to(story: Story) {
 }
 
 pub fn start_over(story: Story) {
-  @saved.change(logbook => logbook.start_over(story))
+  saves.start_over(story)
   move_on_to(story)
 }
 
 // Returns to the end of the conversation.
 pub fn carry_on() {
   forget_choices()
+  show_stage()
+}
+
+fn show_stage() {
   Window.focus("stage")
   Window.scroll_into_view("stage")
 }
@@ -120,10 +114,14 @@ fn show_place() {
   Window.scroll_into_view("top")
 }
 
-fn forget_choices() {
-  @revisiting = none
+pub fn forget_choices() {
   @just_mimed = none
   @rethink = none
+  reset_chooser()
+}
+
+fn reset_chooser() {
+  @revisiting = none
   @rehearsing = none
   @is_hint_shown = false
 }

@@ -111,6 +111,30 @@ test "two tabs share one conversation, and neither undoes what the other had her
   expect second.is_visible("Panel 1 of 12")
 }
 
+test "a tab that missed another's save doesn't write over its deeds" {
+  tab = open_tab("/")
+  tab.store(:local, "logbook", first_version_save, is_heard: false)
+  if each(true, false) {
+    open_story(tab, "Gerald")
+    play(tab, [:cradle])
+    open_story(tab, "The Drip")
+  } else {
+    play(tab, [:flutter])
+  }
+
+  tab.reload()
+  expect marks_on_stage(tab) == [:heated_soup]
+}
+
+test "a tab that missed another's fresh start shows the newer conversation" {
+  tab = open_tab("/")
+  play(tab, obvious_monday[..4])
+  tab.store(:local, "logbook", first_version_save, is_heard: false)
+  play(tab, [:thumb])
+  expect gestures_in_strip(tab) == ["Point"] and marks_on_stage(tab) == [:heated_soup]
+  expect tab.texts(css("#stage .panel-number")) == ["1"] and tab.is_visible("Panel 2 of 12")
+}
+
 test "a save that breaks the rules is set aside, and the game starts fresh" {
   tab = open_tab("/")
   play(tab, [:point])

@@ -4,6 +4,7 @@ import widgets/dialog
 import widgets/tabs
 import ../conversation { panel_count }
 import ../game
+import ../saves
 import ../stories { Story }
 import ../transcripts { Transcripts }
 import ../walk { Walk }
@@ -25,7 +26,7 @@ pub view Masthead() {
       view label(story) {
         <span class="walk">
           <b>{story.title}</b>
-          <small>"{story.day} · {progress(game.logbook.walk(story))}"</small>
+          <small>"{story.day} · {progress(saves.logbook.walk(story))}"</small>
         </span>
       }
     </tabs.Tabs>
