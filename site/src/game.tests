@@ -1,11 +1,9 @@
 import test_tabs { BrowserTab, css, open_tab }
 import ./helpers {
-  correct, finish, gestures_in_strip, marks_on_stage, obvious_monday, play, solution,
+  correct, finish, gestures_in_strip, marks_on_stage, obvious_monday, open_story, play, solution,
 }
 
 with test_tabs
-
-fn open_story(tab: BrowserTab, title: Str) { tab.click(css(".walk b", text: title)) }
 
 fn progress(tab: BrowserTab) -> List<Text> { tab.texts(css(".walk small")) }
 

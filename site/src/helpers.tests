@@ -24,6 +24,8 @@ pub table solution(story: Story) -> [Gesture; 12] {
   :dead_air => [:pinch, :flutter, :wrist, :cradle, :wrist, :flutter, :soar, :twist, :cross, :point, :thumb, :palm]
 }
 
+pub fn open_story(tab: BrowserTab, title: Str) { tab.click(css(".walk b", text: title)) }
+
 pub fn play(tab: BrowserTab, gestures: [Gesture]) {
   for gesture in gestures {
     tab.click(role(:radio, gesture.label))
