@@ -1,6 +1,7 @@
 // The page against a plain model of the rules. The model shares only the game's tables with the
 // code. Keep it that way, or one slip would change both.
-import test_tabs { BrowserTab, css, open_tab }
+import random
+import test_tabs { BrowserTab, css, open_tab, role }
 import ./deeds { Deed }
 import ./gestures { Gesture }
 import ./helpers { correct, gestures_in_strip, open_story, play, solution }
@@ -110,6 +111,169 @@ test "a correction that could mean the line is read from her topic too" {
     for gesture in traps + [right] {
       correct_panel(tab, edit model, panel, gesture)
       expect_answers(tab, model, panel)
+    }
+  }
+}
+
+fn expect_strip(tab: BrowserTab, model: Model) {
+  understood = model.understood()
+  expect gestures_in_strip(tab) == model.gestures.map(gesture => Text(gesture.label))
+  expect tab.texts(css(".strip .meant span")) == quoted(model.meant())
+  expect tab.texts(css(".strip .seen")) == understood.map(meaning => reply_to(meaning).seen)
+  for panel, meaning in understood {
+    frame = ".strip li:nth-child({panel + 1})"
+    reply = reply_to(meaning)
+    expect tab.attribute(css("{frame} svg"), "data-gesture") == model.gestures[panel].name
+    expect tab.attribute(css("{frame} .face"), "data-mood") == reply.mood.name
+    expect_marks(tab, frame, model.deeds_through(panel))
+
+    var captions = List<Text>()
+    for (deed, prompted_by) in model.done {
+      if prompted_by != panel { continue }
+      captions.push(if deed.cause == meaning { deed.account } else { "Still done {deed.account}" })
+    }
+
+    expect tab.texts(css("{frame} .deed")) == captions
+  }
+}
+
+fn expect_ending(tab: BrowserTab, model: Model) {
+  (meant, understood) = (model.meant(), model.understood())
+  numbered = List.filled_by(12, panel => "{panel + 1}. {model.gestures[panel].label}")
+  expect tab.texts(css(".yours .gesture")) == numbered
+  expect tab.texts(css(".hers .gesture")) == numbered
+  expect tab.texts(css(".yours .words")) == quoted(meant)
+  expect tab.texts(css(".hers .words")) == quoted(understood)
+
+  apart = List.filled_by(12, panel => panel).filter(panel => meant[panel] != understood[panel])
+  expect tab.texts(css("#heading")) == [
+    if apart.first() is some(panel) {
+      "You parted ways at panel {panel + 1}."
+    } else {
+      "It was the same conversation."
+    },
+  ]
+  expect tab.texts(css(".score dd"))[2..]
+    == ["{12 - apart.size} of 12 panels", "{model.corrections}"]
+
+  deeds = model.deeds_through(11)
+  expect tab.texts(css(".score dd"))[0]
+    == if deeds.has(model.story.repair) { "Done" } else { "Not done" }
+  expect_marks(tab, ".ending .picture", deeds)
+  expect tab.texts(css(".aftermath li")) == deeds.map(deed => if meant.has(deed.cause) {
+    Text(deed.account)
+  } else {
+    "{deed.account} You never asked for that."
+  })
+}
+
+fn quoted(meanings: [Meaning]) -> List<Text> { meanings.map(meaning => "“{meaning.words}”") }
+
+fn expect_page(tab: BrowserTab, model: Model) {
+  if model.spot == :inside { return expect_ending(tab, model) }
+  expect_strip(tab, model)
+  if model.spot == :window { expect_marks(tab, "#stage", model.deeds_through(11)) }
+}
+
+fn go_to_window(tab: BrowserTab, edit model: Model) {
+  if model.spot == :inside and model.meant() != model.understood() {
+    tab.click(css(".ending footer button", showing: "Go back out"))
+    tab.click("Leave it")
+  } else if model.spot != :window {
+    tab.click("Back to the window")
+  }
+
+  model.spot = :window
+}
+
+// Mimes any panels that are left from the story's solution.
+fn go_to_hatch(tab: BrowserTab, edit model: Model) {
+  go_to_window(tab, edit model)
+  for gesture in solution(model.story)[model.gestures.size..] {
+    mime_next(tab, edit model, gesture)
+  }
+
+  tab.click("Go to the hatch")
+  model.spot = :hatch
+}
+
+type Step = mime | correct | abandon | go_to_hatch | go_inside | start_over | think_again | reload
+
+fn take_step(tab: BrowserTab, edit model: Model, step: Step, panel: Int, gesture: Gesture) {
+  match step {
+    :mime => if model.gestures.size < 12 { mime_next(tab, edit model, gesture) }
+    :correct => {
+      go_to_window(tab, edit model)
+      correct_panel(tab, edit model, panel, gesture)
+    }
+    :abandon => {
+      go_to_window(tab, edit model)
+      tab.click("Go back to panel {panel + 1}")
+      tab.click(role(:radio, gesture.label))
+      tab.click("Leave it")
+    }
+    :go_to_hatch => go_to_hatch(tab, edit model)
+    :go_inside => {
+      go_to_hatch(tab, edit model)
+      tab.click("We never parted")
+      model.spot = :inside
+    }
+    :start_over => {
+      tab.click("Start over")
+      tab.click("Forget it all")
+      model = Model { story: model.story }
+      expect_page(tab, model)
+      mime_next(tab, edit model, gesture)
+    }
+    :think_again => {
+      tab.click("Start over")
+      tab.click("Cancel")
+    }
+    :reload => {
+      // It opens at the spacewalk that was last chosen, perhaps in the other tab.
+      tab.reload()
+      open_story(tab, model.story.title)
+    }
+  }
+}
+
+// Each game takes every kind of step, in an order of its own.
+const steps_in_a_game: List<Step> = [
+  :mime, :mime, :mime, :mime, :correct, :correct, :correct, :correct, :correct, :correct,
+  :abandon, :go_to_hatch, :go_inside, :go_inside, :go_inside, :start_over, :think_again, :reload,
+]
+
+// A game takes seconds, so there are six fixed ones in place of hundreds that are generated.
+test "two tabs agree with the model, whatever is done in either" {
+  set_time_limit(120s)
+  var rng = random.new(each(0..6)), steps = steps_in_a_game
+  rng.shuffle(edit steps)
+  tabs = [open_tab("/"), open_tab("/")]
+  var models = Story.all.map(story => Model { story })
+
+  // Every walk begins with a deed to lose.
+  for edit model in models {
+    open_story(tabs[0], model.story.title)
+    for gesture in [Gesture.twist, :palm] { mime_next(tabs[0], edit model, gesture) }
+    expect not model.done.is_empty()
+  }
+
+  for turn in steps.chunks(3) {
+    tab = tabs[rng.below(2)]
+    edit model = models[rng.below(3)]
+    onward = "On to {model.story.day}"
+    if tab.is_visible(onward) { tab.click(onward) } else { open_story(tab, model.story.title) }
+    expect_page(tab, model)
+    for step in turn {
+      take_step(tab, edit model, step, rng.below(model.gestures.size), Gesture.all[rng.below(12)])
+      expect_page(tab, model)
+    }
+  }
+
+  for model in models {
+    for tab in tabs {
+      open_story(tab, model.story.title)
+      expect_page(tab, model)
     }
   }
 }
