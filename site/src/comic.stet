@@ -84,6 +84,13 @@ pub proof fn deeds_stay_drawn(story: Story, before: Conversation, after: Convers
 pub data Rethink { panels: List<Int> = [], deeds: List<Deed> = [] }
 
 pub fn rethink(corrected: Int, before: Conversation, after: Conversation) -> Rethink {
+  require corrected >= 0
+  claim every panel: Int {
+    result.panels.has(panel)
+      == (corrected < panel < before.gestures.size
+        and before.understood()[panel] != after.understood()[panel])
+  }
+
   (was, now) = (before.understood(), after.understood())
   var seen = Rethink {}
   for panel in corrected + 1..was.size {

@@ -2,7 +2,9 @@
 import json { Json }
 import ./conversation { panel_count }
 import ./deeds { Deed }
+import ./gestures { Gesture }
 import ./meanings { Meaning, Topic }
+import ./noor
 
 // The opening is what Noor has in mind when you knock, and the matter is the personal topic.
 pub table Story | day: Str   | title: Str | opening: Topic | repair: Deed | matter: Topic {
@@ -68,6 +70,17 @@ pub fn Story.beats(self) -> [Beat; panel_count] {
     :drip => drip_beats
     :gerald => gerald_beats
     :dead_air => dead_air_beats
+  }
+}
+
+// Every story can be understood word for word: while she's with you, some gesture gets the next
+// line across.
+claim every story: Story {
+  every i, beat in story.beats() {
+    any gesture: Gesture {
+      noor.reading(gesture, if i == 0 { story.opening } else { story.beats()[i - 1].meaning.topic })
+        == beat.meaning
+    }
   }
 }
 

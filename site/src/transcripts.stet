@@ -37,6 +37,8 @@ pub proof fn intent_is_hidden(conversation: Conversation, one: Story, other: Sto
 }
 
 pub fn Transcripts.agree_at(self, panel: Int) -> Bool {
+  claim result == (@yours[panel] == @hers[panel])
+
   @yours[panel].meaning == @hers[panel].meaning
 }
 
@@ -59,6 +61,10 @@ pub data Tally { understood: Int = 0, total: Int = 0 }
 
 // Counts the lines on one topic, or else all of them.
 pub fn Transcripts.tally(self, topic: Topic? = none) -> Tally {
+  claim result.total == @yours.count(line => topic is none or topic == line.meaning.topic)
+  claim result.understood == range_list(0, @yours.size)
+    .count(i => @yours[i] == @hers[i] and (topic is none or topic == @yours[i].meaning.topic))
+
   var tally = Tally {}
   for panel, line in @yours {
     if topic is some(wanted) and line.meaning.topic != wanted { continue }

@@ -1,6 +1,6 @@
 import test_tabs { css, open_tab }
 import ../gestures { Gesture }
-import ../helpers { correct, finish, marks_on_stage, obvious_monday, play, solution }
+import ../helpers { correct, finish, marks_in, marks_on_stage, obvious_monday, play, solution }
 
 with test_tabs
 
@@ -70,6 +70,16 @@ test "going back out to correct it mends the transcript, but not the alarm" {
   expect tab.texts(css(".yours .words")) == tab.texts(css(".hers .words"))
   expect tab.texts(css(".score dd")) == ["Done", "6 of 6 lines", "12 of 12 panels", "2"]
   expect tab.count(css(".aftermath .deed")) == 2 and tab.count(css(".why")) == 0
+}
+
+test "news that only half got through has its own ending, with her deeds still in the picture" {
+  tab = open_tab("/")
+  var gestures = solution(:drip)
+  gestures[8] = :thumb
+  finish(tab, gestures)
+  expect tab.texts(css(".score dd")) == ["Done", "5 of 6 lines", "11 of 12 panels", "0"]
+  expect tab.has_text(css(".epilogue"), "Then you lost me.")
+  expect marks_in(tab, ".picture") == [:shut_valve, :inked_calendar]
 }
 
 test "twelve thumbs up repair nothing" {
