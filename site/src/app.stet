@@ -1,5 +1,6 @@
 import widgets/dialog
 import widgets/tabs
+import ./conversation { Conversation }
 import ./game
 import ./logbook { Logbook }
 import ./saves
@@ -15,7 +16,7 @@ claim before Logbook.start_over(_, _) { dialog.confirm returned true }
 
 // No handler goes around saves.stet, to write to storage or to show Noor a gesture.
 claim never uses Storage.set except [saves.mime, saves.go, saves.start_over, saves.remember]
-claim never uses Logbook.mime except [saves.mime]
+claim never uses Conversation.mime except [saves.mime]
 
 view Page() {
   <div class="page dark" on.keydown.escape={if game.revisiting is not none { game.carry_on() }}>
