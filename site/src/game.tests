@@ -146,6 +146,19 @@ test "a save that breaks the rules is set aside, and the game starts fresh" {
   expect tab.is_visible("Panel 1 of 12")
 }
 
+test "a save with impossible deeds or too many panels is set aside too" {
+  soup = `{"deed":"heated_soup","panel":0}`
+  (sound, broken) = each(
+    (soup, "{soup},{soup}"),
+    (`"panel":0`, `"panel":1`),
+    (`"point"`, List.filled(13, `"point"`).join(",")),
+  )
+  tab = open_tab("/")
+  tab.store(:local, "logbook", first_version_save.replace(sound, broken))
+  tab.reload()
+  expect tab.is_visible("Panel 1 of 12")
+}
+
 test "the game goes on if the browser won't save it" {
   tab = open_tab("/")
   tab.set_storage_full(true)
