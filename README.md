@@ -30,23 +30,50 @@ Where the brief was silent, these were decided:
 
 ## What's proved
 
-These hold for every story, and every run of gestures and corrections.
+These hold for every story, and every run of gestures and corrections. They're about calls that return, so they don't say that the page never panics.
 
-- Each of her readings follows from the gesture and her topic at that point. Her transcript and her answers come from those readings, and are the same whichever story you had in mind.
+**Your intent doesn't reach her.**
+
+- Each of her readings follows from the gesture and her topic at that point. Her transcript, and her answer in each panel of the strip, come from those readings alone.
+- The game asks to save just the gesture that's picked, for the story and the panel that are chosen. The logbook and the walk pass that gesture on as it is, and accept it whenever you're at the window and the panel is in reach. No other handler can mime, and moving about changes nothing in the conversation.
 - Every gesture has at least four meanings, and she never changes the subject when one of them fits her topic.
-- A correction replaces just that panel's gesture. Her readings of the earlier panels stay as they were, and the rest are read again from the corrected gestures.
+
+**A correction makes her reconsider, and undoes nothing.**
+
+- A correction replaces just that panel's gesture. Her readings of the earlier panels stay as they were, and the rest are read again. The panels that are listed as reconsidered are just the later ones whose reading changed.
 - No change to a conversation removes or alters a deed, or does one twice. After each gesture or correction, she has done just what she had done before, plus what she now understands to be called for.
-- The two transcripts have the same gestures in the same order, which are the ones in the conversation. The parting is the first place where they differ, and there's none only if they're equal.
-- You can't reach the hatch or the ending before all twelve panels are mimed.
-- Putting one spacewalk in the logbook leaves the other two as they were.
+- A deed belongs to the first panel that called for it when she did it. The strip is given it as that panel's caption, and for the picture of that panel and every later one. No correction takes it out of either.
+- Starting over is the only one of the logbook's changes that loses a deed, and the page makes it only after a yes to a question. A change to one spacewalk leaves the other two as they were.
+- The page writes to storage only by way of the four functions in saves.stet.
+
+**The transcripts match.**
+
+- The two have the same gestures in the same order, which are the ones in the conversation. The parting is the first place where they differ, and there's none only if they're equal.
+- The score counts the lines on which they agree. Once the personal matter has come up, it counts as wholly understood if, and only if, all its lines were.
+- Every story can be understood word for word. There's always a gesture to suggest for the parting, and each one that's suggested gets that line across.
+- You can leave the window once all twelve panels are mimed, and not before.
+
+### Where the proofs stop
+
+- **At the markup.** No claim says what a view draws, or which gesture a tile picks. The live values in game.stet, which hand the rules' answers to the views, have no claims either.
+- **Inside saves.stet.** Each of its functions hands a few lines to the browser's storage, and no claim covers those. Nor does one say that a save is kept.
+- **At the question.** Any yes in the same handler would satisfy the claim. That it's the question about starting over, and about that spacewalk, is tested.
+- **At the tables.** Her readings, her replies and the cause of each deed are taken as written.
+
+The claims about handlers and vars also rest on Stet's model of a page, which is experimental.
+
+## What's checked as it runs
+
+A save is checked when it's read. It's refused if it has over twelve panels, a deed twice or in a panel that isn't there, the wrong opening topic, or a way inside before the last panel. Then the whole logbook is set aside, and all three spacewalks begin afresh. Nothing checks that a save's deeds fit its gestures, so editing it by hand can remove one.
 
 ## What's only tested
 
-- All that the page draws and says: the stage, the strip, the marks that her deeds leave, the chart, the printed transcripts, the score and the verdict on your guess.
-- That the buttons make the right changes, and that deeds survive a reload, a second tab and a browser that won't save. Two tabs that save within a few milliseconds of each other can still lose one move.
-- Her table of readings, which the proofs take as given: that every story can be understood word for word, that each has at least three lines where a fair gesture is misread, and that the gesture which the ending suggests does mend the parting.
+- All that the page draws and says: the stage, the strip, the marks that her deeds leave, the chart, the printed transcripts, the score, the verdict on your guess, and whether the personal matter was missed or partly understood.
+- That the page follows the three rules from the click to the picture. playthrough.tests compares it with a plain model for every gesture in every panel of each story's solution, and in six shuffled games in two tabs.
+- That deeds survive a reload, a second tab, and a tab that missed another's save. Two tabs that save within a few milliseconds of each other can still lose one move. If the browser won't save, the game goes on, but a reload loses what wasn't saved.
+- That each story has at least three lines where a fair gesture is misread.
 
-The animation and the layout on paper aren't tested.
+The animation and the layout on paper aren't tested. The tests find a deed's mark in the markup, and don't look at its pixels.
 
 ## The code
 
@@ -58,7 +85,7 @@ It's all in site/src.
 | The rules | conversation, deeds, transcripts, walk and logbook |
 | The writing | stories and replies |
 | What's derived for the screen | comic and debrief |
-| The state | game |
+| The state | game, and saves, which keeps it in the browser |
 | The screens | app and views/ |
 | The SVG drawings | art/ |
 
