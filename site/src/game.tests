@@ -124,6 +124,13 @@ test "a tab that missed another's save doesn't write over its deeds" {
   expect marks_on_stage(tab) == [:heated_soup]
 }
 
+test "a tab that missed another's gesture doesn't mime over it" {
+  tab = open_tab("/")
+  tab.store(:local, "logbook", first_version_save, is_heard: false)
+  play(tab, [:flutter])
+  expect gestures_in_strip(tab) == ["Point"] and tab.is_visible("Panel 2 of 12")
+}
+
 test "a tab that missed another's fresh start shows the newer conversation" {
   tab = open_tab("/")
   play(tab, obvious_monday[..4])
