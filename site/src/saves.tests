@@ -1,0 +1,59 @@
+import test_tabs { BrowserTab, css, open_tab }
+import ./helpers { correct, obvious_monday, play }
+
+with test_tabs
+
+fn saved_text(tab: BrowserTab) -> Text? { tab.stored(:local, "logbook") }
+
+// Plays Monday to each kind of screen, and then afresh, and returns the save at each.
+fn saves_along_the_way(tab: BrowserTab) -> List<Text?> {
+  var found = List<Text?>()
+  play(tab, obvious_monday[..11])
+  found.push(saved_text(tab))
+  correct(tab, 6, :circle)
+  found.push(saved_text(tab))
+  play(tab, [:thumb])
+  found.push(saved_text(tab))
+  tab.click("Go to the hatch")
+  found.push(saved_text(tab))
+  tab.click("We never parted")
+  found.push(saved_text(tab))
+  tab.click("Start over")
+  tab.click("Forget it all")
+  play(tab, [:circle])
+  found.push(saved_text(tab))
+  found
+}
+
+// Makes whichever move the screen invites, or else the one that goes back.
+fn make_a_move(tab: BrowserTab, goes_back: Bool) {
+  if tab.count(css(".ending")) == 1 {
+    tab.click(css(".ending footer button", showing: "Go back out"))
+  } else if tab.is_visible("We never parted") {
+    tab.click(if goes_back { "Back to the window" } else { "We never parted" })
+  } else if goes_back {
+    correct(tab, 1, :twist)
+  } else if tab.is_visible("Go to the hatch") {
+    tab.click("Go to the hatch")
+  } else {
+    play(tab, [:heart])
+  }
+}
+
+test "whatever a tab has missed, its next move only brings it up to date" {
+  set_time_limit(120s)
+  goes_back = each(false, true)
+  tab = open_tab("/")
+  texts = saves_along_the_way(tab)
+  for newest in texts {
+    tab.store(:local, "logbook", newest)
+    up_to_date = tab.screen()
+    for seen in texts {
+      if seen == newest { continue }
+      tab.store(:local, "logbook", seen)
+      tab.store(:local, "logbook", newest, is_heard: false)
+      make_a_move(tab, goes_back)
+      expect saved_text(tab) == newest and tab.screen() == up_to_date
+    }
+  }
+}
