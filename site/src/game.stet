@@ -62,7 +62,7 @@ pub fn mime() {
   panel = @choosing else return
   @rethink = saves.mime(@story, panel, gesture)
   reset_chooser()
-  show_stage()
+  if @place == :window { show_stage() } else { show_place() }
 }
 
 pub fn revisit(panel: Int) {
@@ -72,14 +72,15 @@ pub fn revisit(panel: Int) {
 
 // Goes back outside, from the ending, to correct a panel.
 pub fn return_to(panel: Int) {
-  go(:window)
-  revisit(panel)
+  if go(:window) { revisit(panel) }
 }
 
-pub fn go(place: Place) {
-  saves.go(@story, place)
+// Returns false if another tab turns out to have changed the walk.
+pub fn go(place: Place) -> ignorable Bool {
+  has_gone = saves.go(@story, place)
   forget_choices()
   show_place()
+  has_gone
 }
 
 pub fn switch_to(story: Story) {

@@ -38,35 +38,46 @@ pub fn Logbook.walk(self, story: Story) -> Walk {
   @walks.first_where(walk => walk.story == story) else Walk(story)
 }
 
-// Returns false if nothing changed.
-pub fn Logbook.mime(edit self, story: Story, panel: Int, gesture: Gesture) -> Bool {
-  spec was = (old self).walk(story)
-  claim @walk(story).conversation
-    == if was.place == :window {
+// `seen` is the walk that the player was looking at. If another tab has changed it since, the move
+// could mean something else now, so it's refused. Returns false if nothing changed.
+pub fn Logbook.mime(edit self, seen: Walk, panel: Int, gesture: Gesture) -> Bool {
+  spec was = (old self).walk(seen.story)
+  claim @walk(seen.story).conversation
+    == if was == seen and was.place == :window {
       was.conversation.after_miming(panel, gesture)
     } else {
       was.conversation
     }
 
-  claim @walk(story).place == was.place
-  claim result == (@walk(story).conversation.gestures != was.conversation.gestures)
-  claim differs_only_in(story, old self, self)
+  claim @walk(seen.story).place == was.place
+  claim result == (@walk(seen.story).conversation.gestures != was.conversation.gestures)
+  claim differs_only_in(seen.story, old self, self)
 
-  var changed = @walk(story)
+  // No gesture is replaced unless the player saw it there.
+  claim every i, mimed in was.conversation.gestures {
+    @walk(seen.story).conversation.gestures[i] == mimed or (i == panel and seen.conversation.gestures[i] == mimed)
+  }
+
+  var changed = @walk(seen.story)
+  if changed != seen { return false }
   has_changed = changed.mime(panel, gesture)
   @record(changed)
   has_changed
 }
 
-pub fn Logbook.go(edit self, story: Story, place: Place) {
-  spec conversation = (old self).walk(story).conversation
-  claim @walk(story).conversation == conversation
-  claim @walk(story).place == if conversation.is_complete() { place } else { :window }
-  claim differs_only_in(story, old self, self)
+// Returns false if it's refused, because the walk is no longer as it was seen.
+pub fn Logbook.go(edit self, seen: Walk, place: Place) -> Bool {
+  spec was = (old self).walk(seen.story)
+  claim result == (was == seen)
+  claim @walk(seen.story).conversation == was.conversation
+  claim @walk(seen.story).place == if result and was.conversation.is_complete() { place } else { was.place }
+  claim differs_only_in(seen.story, old self, self)
 
-  var changed = @walk(story)
+  var changed = @walk(seen.story)
+  if changed != seen { return false }
   changed.go(place)
   @record(changed)
+  true
 }
 
 // The only change that loses a deed.

@@ -22,14 +22,17 @@ pub fn mime(story: Story, panel: Int, gesture: Gesture) -> Rethink? {
   // Noor is shown the gesture that the player picked, and never one that suits the line better.
   proved require story == game.story and game.choosing == panel and game.rehearsing == gesture
 
-  @saved.change(newest => {
-    before = newest.walk(story).conversation
-    has_later_panels = panel < before.gestures.size - 1
-    if not (newest.mime(story, panel, gesture) and has_later_panels) { return none }
-    some(comic.rethink(panel, before, newest.walk(story).conversation))
-  })
+  seen = @logbook.walk(story)
+  has_changed = @saved.change(newest => newest.mime(seen, panel, gesture))
+  has_later_panels = panel < seen.conversation.gestures.size - 1
+  if not (has_changed and has_later_panels) { return none }
+  comic.rethink(panel, seen.conversation, @logbook.walk(story).conversation)
 }
 
-pub fn go(story: Story, place: Place) { @saved.change(newest => newest.go(story, place)) }
+// Returns false if another tab turns out to have changed the walk.
+pub fn go(story: Story, place: Place) -> Bool {
+  seen = @logbook.walk(story)
+  @saved.change(newest => newest.go(seen, place))
+}
 
 pub fn start_over(story: Story) { @saved.change(newest => newest.start_over(story)) }
