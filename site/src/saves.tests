@@ -1,5 +1,5 @@
 import test_tabs { BrowserTab, css, open_tab }
-import ./helpers { correct, obvious_monday, play }
+import ./helpers { correct, gestures_in_strip, marks_on_stage, obvious_monday, open_story, play }
 
 with test_tabs
 
@@ -56,4 +56,20 @@ test "whatever a tab has missed, its next move only brings it up to date" {
       expect saved_text(tab) == newest and tab.screen() == up_to_date
     }
   }
+}
+
+test "damage to Monday's save doesn't lose Tuesday" {
+  tab = open_tab("/")
+  play(tab, [:point])
+  open_story(tab, "Gerald")
+  play(tab, [:cradle, :circle])
+  damaged = (saved_text(tab) else panic("nothing was saved")).replace("supper", "us")
+  tab.store(:local, "logbook", damaged)
+  tab.reload()
+  expect gestures_in_strip(tab) == ["Cradle", "Circle"] and marks_on_stage(tab) == [:picked_tomato]
+  expect tab.texts(css(".walk small")) == ["Monday · new", "Tuesday · 2 of 12", "Thursday · new"]
+
+  // The next save leaves the damaged spacewalk out, and the text that had it is set aside.
+  play(tab, [:wrist])
+  expect tab.stored(:local, "logbook.replaced") == damaged
 }
