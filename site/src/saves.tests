@@ -1,5 +1,7 @@
+import json
 import test_tabs { BrowserTab, css, open_tab }
 import ./helpers { correct, gestures_in_strip, marks_on_stage, obvious_monday, open_story, play }
+import ./walk { Walk }
 
 with test_tabs
 
@@ -72,4 +74,37 @@ test "damage to Monday's save doesn't lose Tuesday" {
   // The next save leaves the damaged spacewalk out, and the text that had it is set aside.
   play(tab, [:wrist])
   expect tab.stored(:local, "logbook.replaced") == damaged
+}
+
+test "any damage to any spacewalk's save leaves the other two as they were" {
+  story = each(Story.all)
+  var texts = List<Text>()
+  for begun in Story.all {
+    var walk = Walk(begun)
+    expect walk.mime(0, :twist) and walk.mime(1, :palm) and not walk.conversation.done.is_empty()
+    texts.push(json.encode(walk))
+  }
+
+  sound = copy texts[Int(story)]
+  tab = open_tab("/")
+  for (part, damage) in [
+    (sound, "null"),
+    (sound, "\{}"),
+    (`"story":"`, `"story":"sunday_`),
+    (json.quote(story.opening.name), `"us"`),
+    (`"twist"`, `"wink"`),
+    (`"twist"`, List.filled(12, `"twist"`).join(",")),
+    (`"deed":"`, `"deed":"un`),
+    (`"panel":`, `"panel":9`),
+    (`"corrections":0`, `"corrections":-1`),
+    (`"window"`, `"hatch"`),
+  ] {
+    texts[Int(story)] = sound.replace(part, damage)
+    tab.store(:local, "logbook", "\{\"walks\":[{texts.join(",")}]}")
+    for other in Story.all {
+      open_story(tab, other.title)
+      expect gestures_in_strip(tab) == if other == story { [] } else { ["Twist", "Palm on glass"] }
+      expect marks_on_stage(tab).is_empty() == (other == story)
+    }
+  }
 }
