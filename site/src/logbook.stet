@@ -27,6 +27,16 @@ pub fn Logbook.new() -> Logbook {
   Logbook {}
 }
 
+data UncheckedLogbook { walks: List<json.RawJson> }
+UncheckedLogbook is Json
+
+// Reads a save. If it's damaged, the walks that are still sound are kept.
+pub fn Logbook.read(text: Str) -> Logbook? {
+  if json.try_decode<Logbook>(text) is some(whole) { return whole }
+  damaged = try json.try_decode<UncheckedLogbook>(text)
+  Logbook { walks: damaged.walks.filter_map(walk => json.try_decode<Walk>(walk.text())) }
+}
+
 pub fn Logbook.walk(self, story: Story) -> Walk {
   claim result.story == story
   claim if @walks.any(walk => walk.story == story) {

@@ -9,7 +9,13 @@ import ./stories { Story }
 import ./walk { Place }
 
 // Another tab may change the very panel that you were about to mime, so that drops your choices.
-live saved = storage.slot("logbook", Logbook(), on.outside_change: game.forget_choices())
+live saved = storage.slot(
+  "logbook",
+  Logbook(),
+  from_text: Logbook.read,
+  on.outside_change: game.forget_choices(),
+)
+
 live saved_story = storage.slot("story", Story.drip)
 
 pub live logbook = @saved.value
