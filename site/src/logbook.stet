@@ -65,7 +65,8 @@ pub fn Logbook.mime(edit self, seen: Walk, panel: Int, gesture: Gesture) -> Bool
 
   // No gesture is replaced unless the player saw it there.
   claim every i, mimed in was.conversation.gestures {
-    @walk(seen.story).conversation.gestures[i] == mimed or (i == panel and seen.conversation.gestures[i] == mimed)
+    @walk(seen.story).conversation.gestures[i] == mimed
+      or (i == panel and seen.conversation.gestures[i] == mimed)
   }
 
   var changed = @walk(seen.story)
@@ -80,7 +81,8 @@ pub fn Logbook.go(edit self, seen: Walk, place: Place) -> Bool {
   spec was = (old self).walk(seen.story)
   claim result == (was == seen)
   claim @walk(seen.story).conversation == was.conversation
-  claim @walk(seen.story).place == if result and was.conversation.is_complete() { place } else { was.place }
+  claim @walk(seen.story).place
+    == if result and was.conversation.is_complete() { place } else { was.place }
   claim differs_only_in(seen.story, old self, self)
 
   var changed = @walk(seen.story)
