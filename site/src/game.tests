@@ -1,4 +1,4 @@
-import test_tabs { BrowserTab, css, open_tab }
+import test_tabs { BrowserTab, css, open_blank_tab, open_tab }
 import ./helpers {
   correct, finish, gestures_in_strip, marks_on_stage, obvious_monday, open_story, play, solution,
 }
@@ -48,6 +48,22 @@ test "a save from the first version still opens, deeds and all" {
   tab.store(:local, "logbook", first_version_save)
   tab.reload()
   expect gestures_in_strip(tab) == ["Point"] and marks_on_stage(tab) == [:heated_soup]
+}
+
+test "a save from the first version is carried forward, and doesn't come back after a fresh start" {
+  tab = open_blank_tab()
+  tab.store(:local, "logbook", first_version_save)
+  tab.visit("/")
+  open_story(tab, "Gerald")
+  play(tab, [:cradle])
+  open_story(tab, "The Drip")
+  play(tab, [:flutter])
+  tab.reload()
+  expect gestures_in_strip(tab) == ["Point", "Flutter"] and marks_on_stage(tab) == [:heated_soup]
+  tab.click("Start over")
+  tab.click("Forget it all")
+  tab.reload()
+  expect progress(tab) == ["Monday · new", "Tuesday · 1 of 12", "Thursday · new"]
 }
 
 test "a reload keeps the ending and the guess" {
@@ -111,7 +127,7 @@ test "two tabs share one conversation, and neither undoes what the other had her
 
 test "a tab that missed another's save doesn't write over its deeds" {
   tab = open_tab("/")
-  tab.store(:local, "logbook", first_version_save, is_heard: false)
+  tab.store(:unsent, "logbook", first_version_save, is_heard: false)
   if each(true, false) {
     open_story(tab, "Gerald")
     play(tab, [:cradle])
@@ -126,7 +142,7 @@ test "a tab that missed another's save doesn't write over its deeds" {
 
 test "a tab that missed another's gesture doesn't mime over it" {
   tab = open_tab("/")
-  tab.store(:local, "logbook", first_version_save, is_heard: false)
+  tab.store(:unsent, "logbook", first_version_save, is_heard: false)
   play(tab, [:flutter])
   expect gestures_in_strip(tab) == ["Point"] and tab.is_visible("Panel 2 of 12")
 }
@@ -134,7 +150,7 @@ test "a tab that missed another's gesture doesn't mime over it" {
 test "a tab that missed another's fresh start shows the newer conversation" {
   tab = open_tab("/")
   play(tab, obvious_monday[..4])
-  tab.store(:local, "logbook", first_version_save, is_heard: false)
+  tab.store(:unsent, "logbook", first_version_save, is_heard: false)
   play(tab, [:thumb])
   expect gestures_in_strip(tab) == ["Point"] and marks_on_stage(tab) == [:heated_soup]
   expect tab.texts(css("#stage .panel-number")) == ["1"] and tab.is_visible("Panel 2 of 12")
@@ -143,9 +159,9 @@ test "a tab that missed another's fresh start shows the newer conversation" {
 test "a save that breaks the rules is set aside, and the game starts fresh" {
   tab = open_tab("/")
   play(tab, [:point])
-  text = tab.stored(:local, "logbook") else panic("nothing was saved")
+  text = tab.stored(:unsent, "logbook") else panic("nothing was saved")
   tab.store(
-    :local,
+    :unsent,
     "logbook",
     each("nonsense", text.replace("window", "hatch"), text.replace("supper", "us")),
   )
@@ -161,7 +177,7 @@ test "a save with impossible deeds or too many panels is set aside too" {
     (`"point"`, List.filled(13, `"point"`).join(",")),
   )
   tab = open_tab("/")
-  tab.store(:local, "logbook", first_version_save.replace(sound, broken))
+  tab.store(:unsent, "logbook", first_version_save.replace(sound, broken))
   tab.reload()
   expect tab.is_visible("Panel 1 of 12")
 }

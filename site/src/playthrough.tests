@@ -85,12 +85,12 @@ test "in every panel of every story, she answers the gesture and not the line" {
   open_story(tab, story.title)
   var so_far = Model { story }
   for panel, right in solution(story) {
-    save = tab.stored(:local, "logbook")
+    save = tab.stored(:unsent, "logbook")
     for gesture in Gesture.all {
       var model = copy so_far
       mime_next(tab, edit model, gesture)
       expect_answers(tab, model, panel)
-      tab.store(:local, "logbook", save)
+      tab.store(:unsent, "logbook", save)
     }
 
     mime_next(tab, edit so_far, right)

@@ -8,11 +8,16 @@ import ./logbook { Logbook }
 import ./stories { Story }
 import ./walk { Place }
 
-// Another tab may change the very panel that you were about to mime, so that drops your choices.
+// Earlier versions kept the logbook in :local. It's only read, and stands in until the next save.
+live earlier_save = storage.slot("logbook", Logbook(), from_text: Logbook.read)
+
 live saved = storage.slot(
   "logbook",
-  Logbook(),
+  @earlier_save.value,
   from_text: Logbook.read,
+  // This is the one area that outlasts a crash.
+  area: :unsent,
+  // Another tab may change the very panel that you were about to mime, so that drops your choices.
   on.outside_change: game.forget_choices(),
 )
 

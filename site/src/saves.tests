@@ -5,7 +5,7 @@ import ./walk { Walk }
 
 with test_tabs
 
-fn saved_text(tab: BrowserTab) -> Text? { tab.stored(:local, "logbook") }
+fn saved_text(tab: BrowserTab) -> Text? { tab.stored(:unsent, "logbook") }
 
 // Plays Monday to each kind of screen, and then afresh, and returns the save at each.
 fn saves_along_the_way(tab: BrowserTab) -> List<Text?> {
@@ -48,12 +48,12 @@ test "whatever a tab has missed, its next move only brings it up to date" {
   tab = open_tab("/")
   texts = saves_along_the_way(tab)
   for newest in texts {
-    tab.store(:local, "logbook", newest)
+    tab.store(:unsent, "logbook", newest)
     up_to_date = tab.screen()
     for seen in texts {
       if seen == newest { continue }
-      tab.store(:local, "logbook", seen)
-      tab.store(:local, "logbook", newest, is_heard: false)
+      tab.store(:unsent, "logbook", seen)
+      tab.store(:unsent, "logbook", newest, is_heard: false)
       make_a_move(tab, goes_back)
       expect saved_text(tab) == newest and tab.screen() == up_to_date
     }
@@ -66,14 +66,14 @@ test "damage to Monday's save doesn't lose Tuesday" {
   open_story(tab, "Gerald")
   play(tab, [:cradle, :circle])
   damaged = (saved_text(tab) else panic("nothing was saved")).replace("supper", "us")
-  tab.store(:local, "logbook", damaged)
+  tab.store(:unsent, "logbook", damaged)
   tab.reload()
   expect gestures_in_strip(tab) == ["Cradle", "Circle"] and marks_on_stage(tab) == [:picked_tomato]
   expect tab.texts(css(".walk small")) == ["Monday · new", "Tuesday · 2 of 12", "Thursday · new"]
 
   // The next save leaves the damaged spacewalk out, and the text that had it is set aside.
   play(tab, [:wrist])
-  expect tab.stored(:local, "logbook.replaced") == damaged
+  expect tab.stored(:unsent, "logbook.replaced") == damaged
 }
 
 test "any damage to any spacewalk's save leaves the other two as they were" {
@@ -100,7 +100,7 @@ test "any damage to any spacewalk's save leaves the other two as they were" {
     (`"window"`, `"hatch"`),
   ] {
     texts[Int(story)] = sound.replace(part, damage)
-    tab.store(:local, "logbook", "\{\"walks\":[{texts.join(",")}]}")
+    tab.store(:unsent, "logbook", "\{\"walks\":[{texts.join(",")}]}")
     for other in Story.all {
       open_story(tab, other.title)
       expect gestures_in_strip(tab) == if other == story { [] } else { ["Twist", "Palm on glass"] }
