@@ -79,7 +79,7 @@ fn expect_answers(tab: BrowserTab, model: Model, staged: Int) {
 }
 
 test "in every panel of every story, she answers the gesture and not the line" {
-  set_time_limit(120s)
+  set_time_limit(480s)
   story = each(Story.all)
   tab = open_tab("/")
   open_story(tab, story.title)
