@@ -1,0 +1,45 @@
+#!/usr/bin/env node
+// On paper, the two transcripts have to stay level, and nothing may be printed over them.
+import assert from "node:assert/strict";
+import { obviousMonday, openPage } from "./chromium.mjs";
+
+// Chromium breaks columns as it does sheets of paper, and a column can be measured. This runs in
+// the page, and lays the sheets end to end.
+function faultsOnSheets(width, height) {
+  document.querySelector(".page").style.minHeight = 0;
+  document.body.style.cssText = `width: ${width}px; height: ${height}px; min-height: 0;
+    column-width: ${width}px; column-gap: 0; column-fill: auto`;
+
+  const measure = (selector) => [...document.querySelectorAll(selector)].map((element) => {
+    const pieces = [...element.getClientRects()];
+    const above = (piece) => Math.floor((piece.left + piece.width / 2) / width) * height;
+    const [first, last] = [pieces[0], pieces.at(-1)];
+    return { top: above(first) + first.top, bottom: above(last) + last.bottom, pieces };
+  });
+
+  const [yours, hers, notes] = [".yours li", ".hers li", ".note"].map(measure);
+  if (yours.length !== 12 || hers.length !== 12) return ["a transcript hasn't twelve lines"];
+  return yours.flatMap((your, i) => {
+    const her = hers[i];
+    const below = i < 11 ? [yours[i + 1], hers[i + 1]] : notes;
+    const bottom = Math.max(your.bottom, her.bottom);
+    return [
+      Math.abs(your.top - her.top) > 1 && "isn't level",
+      your.pieces[0].right > her.pieces[0].left && "isn't side by side",
+      your.pieces.length + her.pieces.length > 2 && "is cut in two",
+      below.some((next) => next.top < bottom - 1) && "is printed over",
+    ].filter(Boolean).map((fault) => `on ${width} by ${height}, line ${i + 1} ${fault}`);
+  });
+}
+
+const page = await openPage();
+await page.play(obviousMonday);
+await page.click("Go to the hatch");
+await page.click("We never parted");
+await page.send("Emulation.setEmulatedMedia", { media: "print" });
+
+// US Letter, less its margins.
+const faults = await page.run(faultsOnSheets, 740, 980);
+
+await page.kill();
+assert.deepEqual(faults, []);
