@@ -38,8 +38,13 @@ await page.click("Go to the hatch");
 await page.click("We never parted");
 await page.send("Emulation.setEmulatedMedia", { media: "print" });
 
-// US Letter, less its margins.
-const faults = await page.run(faultsOnSheets, 740, 980);
+// These cover A5, A4 and US Letter either way up, less their margins, with a break at every line.
+const faults = [];
+for (const width of [480, 720, 740, 1040]) {
+  for (let height = 480; height <= 1100; height += 20) {
+    faults.push(...await page.run(faultsOnSheets, width, height));
+  }
+}
 
 await page.kill();
-assert.deepEqual(faults, []);
+assert.equal(faults.length, 0, faults.join("\n"));
