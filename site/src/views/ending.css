@@ -62,6 +62,13 @@ footer .primary { font-weight: 700 }
 @media print {
   .ending, .ending :is(.verdict, .epilogue, .eyebrow, dt) { color: var(--ink) }
   .ending { display: block; print-color-adjust: exact }
-  .printout { margin-top: 1rem; padding: 0; background: none; font-size: 0.9rem }
+  .printout { display: block; margin-top: 1rem; padding: 0; background: none; font-size: 0.9rem }
+  .printout > * + * { margin-top: 1.25rem }
+
+  /* Subgrids slip and overlap where a sheet ends, so on paper all the lines are in one plain grid. */
+  .transcripts { grid-auto-flow: column; grid-template: repeat(13, auto) / repeat(2, minmax(0, 1fr)); column-gap: 1.5rem }
+  .transcripts section, ol { display: contents }
+  .transcripts h3 { break-after: avoid }
+  ol li, .chart, .note { break-inside: avoid }
   footer, details { display: none }
 }
