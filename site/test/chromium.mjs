@@ -67,6 +67,7 @@ export async function openPage() {
   const { sessionId } = await send("Target.attachToTarget", { targetId, flatten: true });
   const page = {
     send: (method, params) => send(method, params, sessionId),
+    load: () => page.send("Page.navigate", { url: `http://127.0.0.1:${server.address().port}/` }),
 
     // The function runs in the page, so it can use only its arguments.
     async run(code, ...args) {
@@ -111,6 +112,6 @@ export async function openPage() {
     },
   };
 
-  await page.send("Page.navigate", { url: `http://127.0.0.1:${server.address().port}/` });
+  await page.load();
   return page;
 }

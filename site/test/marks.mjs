@@ -1,0 +1,65 @@
+#!/usr/bin/env node
+// What she has done has to be in sight, and not just in the markup.
+import assert from "node:assert/strict";
+import { openPage } from "./chromium.mjs";
+
+const deeds = [
+  "heated_soup", "loosed_chili", "shut_valve", "pulled_alarm", "fixed_lamp", "picked_tomato",
+  "pruned_gerald", "fitted_fuse", "inked_calendar", "blew_up_glove", "made_ring", "drew_heart",
+];
+
+// This runs in the page. It lists the deeds whose marks are mostly behind a figure or the hull.
+function hiddenIn(picture, deeds) {
+  document.querySelector(picture).scrollIntoView({ block: "center", behavior: "instant" });
+  return deeds.filter((deed) => {
+    const mark = document.querySelector(`${picture} [data-deed=${deed}]`);
+    const box = mark.getBoundingClientRect();
+    const step = Math.max(1, Math.sqrt(box.width * box.height / 1500));
+    let [drawn, inSight] = [0, 0];
+    for (let x = box.left; x < box.right; x += step) {
+      for (let y = box.top; y < box.bottom; y += step) {
+        const layers = document.elementsFromPoint(x, y);
+        const depth = layers.findIndex((layer) => mark.contains(layer));
+        if (depth < 0) continue;
+        drawn += 1;
+        const above = layers.slice(0, depth);
+        if (!above.some((layer) => layer.closest(".floating, .hull, .frame"))) inSight += 1;
+      }
+    }
+
+    return inSight <= drawn / 3;
+  });
+}
+
+const page = await openPage();
+await page.send("Emulation.setDeviceMetricsOverride", {
+  width: 1280, height: 800, deviceScaleFactor: 1, mobile: false,
+});
+await page.send("Emulation.setEmulatedMedia", {
+  features: [{ name: "prefers-reduced-motion", value: "reduce" }],
+});
+
+// Opens Monday with these gestures, and with every deed done.
+async function openMonday(gestures, place) {
+  const done = deeds.map((deed) => ({ deed, panel: 0 }));
+  const conversation = { opening: "supper", gestures: gestures.split(" "), done };
+  await page.waitFor("the page", () => document.querySelector("h1") !== null);
+  await page.run((save) => {
+    localStorage.setItem("logbook", JSON.stringify(save));
+  }, { walks: [{ story: "drip", conversation, place }] });
+  await page.load();
+  await page.waitFor("the save", () => document.querySelector("[data-deed]") !== null);
+}
+
+const faults = [];
+async function look(name, picture) {
+  const hidden = await page.run(hiddenIn, picture, deeds);
+  faults.push(...hidden.map((deed) => `${deed} is hidden in ${name}`));
+}
+
+const inside = { inside: null };
+await openMonday("point flutter pinch twist thumb soar wrist cross heart cradle palm thumb", inside);
+await look("the ending where she missed it", ".ending .picture");
+
+await page.kill();
+assert.equal(faults.length, 0, faults.join("\n"));
