@@ -57,9 +57,25 @@ async function look(name, picture) {
   faults.push(...hidden.map((deed) => `${deed} is hidden in ${name}`));
 }
 
-const inside = { inside: null };
-await openMonday("point flutter pinch twist thumb soar wrist cross heart cradle palm thumb", inside);
-await look("the ending where she missed it", ".ending .picture");
+// These draw out each of her stances, but for the one in which she waits.
+await openMonday("wrist cradle heart palm thumb point flutter soar palm cross pinch twist", "window");
+for (let panel = 1; panel <= 12; panel++) {
+  await look(`panel ${panel}`, `.strip li:nth-child(${panel}) .picture`);
+}
+
+await page.click("Go back to panel 1");
+await page.click("Circle");
+await page.waitFor("the rehearsal", () => document.querySelector("#stage [data-gesture=circle]") !== null);
+await look("a rehearsal", "#stage svg");
+
+for (const [outcome, gestures] of Object.entries({
+  missed: "point flutter pinch twist thumb soar wrist cross heart cradle palm thumb",
+  partly: "point flutter pinch twist thumb circle wrist cross thumb flutter palm thumb",
+  wholly: "point flutter pinch twist thumb circle wrist cross heart flutter palm thumb",
+})) {
+  await openMonday(gestures, { inside: null });
+  await look(`the ending for :${outcome}`, ".ending .picture");
+}
 
 await page.kill();
 assert.equal(faults.length, 0, faults.join("\n"));
