@@ -21,6 +21,9 @@ pub view Clutter(deeds: [Deed]) {
     if deeds.has(:heated_soup) { <Soup/> }
     if deeds.has(:blew_up_glove) { <Glove/> }
     if deeds.has(:made_ring) { <Ring/> }
+    if deeds.has(:picked_tomato) {
+      <circle class="fruit adrift" data-deed="picked_tomato" cx="668" cy="222" r="10"/>
+    }
     if deeds.has(:loosed_chili) {
       <path
         class="chili"
@@ -104,11 +107,7 @@ view Gerald(is_pruned: Bool, is_picked: Bool) {
     }
     <path class="pot" d="M-22 0h44l-6 36h-32Z"/>
     <rect class="pale" x="-12" y="10" width="24" height="11"/>
-    if is_picked {
-      <circle class="fruit adrift" data-deed="picked_tomato" cx="-40" cy="-112" r="10"/>
-    } else {
-      <circle class="fruit" cx="-15" cy="-17" r="9"/>
-    }
+    if not is_picked { <circle class="fruit" cx="-15" cy="-17" r="9"/> }
   </g>
 }
 
