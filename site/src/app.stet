@@ -11,8 +11,9 @@ import ./views/masthead { Masthead }
 import ./views/stage { Stage }
 import ./views/strip { Pips, Strip }
 
-// Starting over is the logbook's only way to lose a deed, and it takes a yes from the player.
-claim before Logbook.start_over(_, _) { dialog.confirm returned true }
+// Starting over is the logbook's only way to lose a deed, and it takes a yes to starting that very
+// spacewalk over.
+claim before Logbook.start_over(_, story) { masthead.is_sure_of_starting_over(story) returned true }
 
 // No handler goes around saves.stet, to write to storage or to show Noor a gesture.
 claim never uses Storage.set except [saves.mime, saves.go, saves.start_over, saves.remember]

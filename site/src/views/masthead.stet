@@ -60,13 +60,18 @@ fn progress(walk: Walk) -> Text {
 
 fn ask_to_start_over() {
   story = game.story
-  detail = "This isn't a correction. The whole conversation is forgotten, and you begin with an untouched cabin."
-  if await dialog.confirm(
-    "Start {story.day} over?",
-    detail: detail,
+  if await is_sure_of_starting_over(story) { game.start_over(story) }
+}
+
+pub fn is_sure_of_starting_over(story: Story) -> Bool {
+  claim if result { any dialog.confirm(title, _, _, _, _) returned true { title == start_over_question(story) } }
+
+  await dialog.confirm(
+    start_over_question(story),
+    detail: "This isn't a correction. The whole conversation is forgotten, and you begin with an untouched cabin.",
     accept: "Forget it all",
     is_destructive: true,
-  ) {
-    game.start_over(story)
-  }
+  )
 }
+
+fn start_over_question(story: Story) -> Text { "Start {story.day} over?" }
