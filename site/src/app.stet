@@ -15,6 +15,10 @@ import ./views/strip { Pips, Strip }
 // spacewalk over.
 claim before Logbook.start_over(_, story) { masthead.is_sure_of_starting_over(story) returned true }
 
+// No handler makes a logbook of its own, to put in place of the saved one.
+claim never uses Logbook.new except [saves.earlier_save]
+claim never uses Logbook.read except [saves.earlier_save, saves.saved]
+
 // No handler goes around saves.stet, to write to storage or to show Noor a gesture.
 claim never uses Storage.set except [saves.mime, saves.go, saves.start_over, saves.remember]
 claim never uses Conversation.mime except [saves.mime]

@@ -64,7 +64,9 @@ fn ask_to_start_over() {
 }
 
 pub fn is_sure_of_starting_over(story: Story) -> Bool {
-  claim if result { any dialog.confirm(title, _, _, _, _) returned true { title == start_over_question(story) } }
+  claim if result {
+    any dialog.confirm(title, _, _, _, _) returned true { title == start_over_question(story) }
+  }
 
   await dialog.confirm(
     start_over_question(story),
