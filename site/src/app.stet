@@ -19,6 +19,11 @@ claim before Logbook.start_over(_, story) { masthead.is_sure_of_starting_over(st
 claim never uses Logbook.new except [saves.earlier_save]
 claim never uses Logbook.read except [saves.earlier_save, saves.saved]
 
+// What reaches the logbook is the player's pick.
+claim before Logbook.mime(_, seen, panel, gesture) {
+  game.pick returned some((seen.story, panel, gesture))
+}
+
 // No handler goes around saves.stet, to write to storage or to show Noor a gesture.
 claim never uses Storage.set except [saves.mime, saves.go, saves.start_over, saves.remember]
 claim never uses Conversation.mime except [saves.mime]

@@ -54,13 +54,23 @@ pub fn rehearse(gesture: Gesture) {
 
 pub fn show_hint() { @is_hint_shown = true }
 
+// The story and the panel that you're on, and the gesture that you're about to mime there.
+pub fn pick() -> (Story, Int, Gesture)? {
+  claim (result is none) == (@choosing is none or @rehearsing is none)
+  claim if result is some((story, panel, gesture)) {
+    @story == story and @choosing == panel and @rehearsing == gesture
+  }
+
+  (@story, try @choosing, try @rehearsing)
+}
+
 pub fn mime() {
-  gesture = @rehearsing else return
+  if @rehearsing is none { return }
 
   // This comes first, since saving clears it if another tab turns out to have changed the walk.
   @just_mimed = @choosing
-  panel = @choosing else return
-  @rethink = saves.mime(@story, panel, gesture)
+  (chosen, panel, gesture) = pick() else return
+  @rethink = saves.mime(chosen, panel, gesture)
   reset_chooser()
   if @place == :window { show_stage() } else { show_place() }
 }
