@@ -9,9 +9,16 @@ A comic that you mime. The radio is dead, you're outside the airlock, and you ha
 There are three spacewalks, and each is kept in your browser. The page is written in Stet, whose pages are experimental, and it has been tried only in Chromium.
 
     stet run --watch    # serves it at http://127.0.0.1:8080, and needs Node 22.15 or later
-    stet test           # some of the tests need Chromium
+    stet test           # some of the tests need Chromium, as do those that --scripts adds
     stet prove
     stet release        # writes the site to site/dist
+
+## Questions for the owner
+
+1. **Do her answering gestures count as things that she has physically done?** Today only the twelve deeds that mark the cabin do. A correction redraws her answers, even a somersault or a high five on the glass. The alternative is to keep her first answer beside the new one.
+2. **Should the last scene go by the news, or by the score?** Unless all of the personal matter got through, it goes by whether she ever understood its first line. So on Thursday, with Palm on glass in panel 4 and the rest right, she gets 5 of 6 lines and draws a heart, and the scene is still the one where she missed it. She can also get 0 of 6 and have "partly" understood. The alternative is to go by how many lines she got.
+3. **May two tabs that save at the same instant lose a move?** One move, with its deed, was often lost when they were up to 5 ms apart, even in different spacewalks, and never at 20 ms. One person can't click that fast. The alternative is to let only one tab play at a time.
+4. **Should the player be told of a damaged save?** Today that spacewalk just begins afresh. And a save that's been edited by hand is trusted if it passes the checks below, so a deed can be removed that way.
 
 ## The rules
 
@@ -27,6 +34,7 @@ Where the brief was silent, these were decided:
 - The parting is the first panel whose meanings differ, even if the topic is the same, and even if you meet again later.
 - You can go back out and correct a panel after reading the ending. Her deeds stay done.
 - "Start over" isn't a correction. It asks first, and then throws away that whole spacewalk, deeds and all.
+- Tabs share the three spacewalks. A move in another tab drops the gesture that you'd picked, whichever spacewalk it was in. If a tab has missed a change to its spacewalk, its next move isn't made, and it shows the newer one.
 
 ## What's proved
 
@@ -35,7 +43,7 @@ These hold for every story, and every run of gestures and corrections. They're a
 **Your intent doesn't reach her.**
 
 - Each of her readings follows from the gesture and her topic at that point. Her transcript, and her answer in each panel of the strip, come from those readings alone.
-- The game asks to save just the gesture that's picked, for the story and the panel that are chosen. The logbook and the walk pass that gesture on as it is, and accept it whenever you're at the window and the panel is in reach. No other handler can mime, and moving about changes nothing in the conversation.
+- The logbook is given just the gesture that's picked, for the story and the panel that are chosen. It and the walk pass that gesture on as it is. They accept it whenever you're at the window, the panel is in reach and the spacewalk is as you saw it. No other handler can mime, and moving about changes nothing in the conversation.
 - Every gesture has at least four meanings, and she never changes the subject when one of them fits her topic.
 
 **A correction makes her reconsider, and undoes nothing.**
@@ -43,8 +51,9 @@ These hold for every story, and every run of gestures and corrections. They're a
 - A correction replaces just that panel's gesture. Her readings of the earlier panels stay as they were, and the rest are read again. The panels that are listed as reconsidered are just the later ones whose reading changed.
 - No change to a conversation removes or alters a deed, or does one twice. After each gesture or correction, she has done just what she had done before, plus what she now understands to be called for.
 - A deed belongs to the first panel that called for it when she did it. The strip is given it as that panel's caption, and for the picture of that panel and every later one. No correction takes it out of either.
-- Starting over is the only one of the logbook's changes that loses a deed, and the page makes it only after a yes to a question. A change to one spacewalk leaves the other two as they were.
-- The page writes to storage only by way of the four functions in saves.stet.
+- Starting over is the only one of the logbook's changes that loses a deed, and the page makes it only after a yes to the question about starting that spacewalk over. A change to one spacewalk leaves the other two as they were.
+- The logbook refuses a gesture or a change of place if the spacewalk is no longer as you saw it, so no gesture is replaced unseen.
+- The page writes to storage only by way of the four functions in saves.stet, and no handler asks for a blank logbook.
 
 **The transcripts match.**
 
@@ -55,29 +64,33 @@ These hold for every story, and every run of gestures and corrections. They're a
 
 ### Where the proofs stop
 
-- **At the markup.** No claim says what a view draws, or which gesture a tile picks. The live values in game.stet, which hand the rules' answers to the views, have no claims either.
-- **Inside saves.stet.** Each of its functions hands a few lines to the browser's storage, and no claim covers those. Nor does one say that a save is kept.
-- **At the question.** Any yes in the same handler would satisfy the claim. That it's the question about starting over, and about that spacewalk, is tested.
+- **At the markup.** No claim says what a view draws. The live values in game.stet, which hand the rules' answers to the views, have no claims either.
+- **At the pick.** "Picked" means what game.stet holds when it mimes. No claim says which gesture a tile picks, or stops a handler from changing the pick first.
+- **Inside saves.stet.** No claim says that a save is kept or read back, or that an older copy isn't written over it. Nor does one cover which spacewalk is passed as the one that you saw, or which two conversations are compared to find the reconsidered panels.
 - **At the tables.** Her readings, her replies and the cause of each deed are taken as written.
 
 The claims about handlers and vars also rest on Stet's model of a page, which is experimental.
 
 ## What's checked as it runs
 
-A save is checked when it's read. It's refused if it has over twelve panels, a deed twice or in a panel that isn't there, the wrong opening topic, or a way inside before the last panel. Then the whole logbook is set aside, and all three spacewalks begin afresh. Nothing checks that a save's deeds fit its gestures, so editing it by hand can remove one.
+Each spacewalk in a save is checked when it's read. It's refused if it has over twelve panels, a deed twice or in a panel that isn't there, the wrong opening topic, or a way inside before the last panel. That spacewalk then begins afresh, and the others are kept. If the text isn't a list of spacewalks at all, none is kept. Either way, the next save sets the old text aside under another key. Nothing checks that a save's deeds fit its gestures.
+
+The logbook is in the storage area that outlasts a crash. Where that has no readable save, the page uses one that an earlier version left in local storage. It never changes that one, so a rollback shows the game as it stood before the upgrade.
 
 ## What's only tested
 
 - All that the page draws and says: the stage, the strip, the marks that her deeds leave, the chart, the printed transcripts, the score, the verdict on your guess, and whether the personal matter was missed or partly understood.
 - That the page follows the three rules from the click to the picture. playthrough.tests compares it with a plain model for every gesture in every panel of each story's solution, and in six shuffled games in two tabs.
-- That deeds survive a reload, a second tab, and a tab that missed another's save. Two tabs that save within a few milliseconds of each other can still lose one move. If the browser won't save, the game goes on, but a reload loses what wasn't saved.
+- That deeds survive a reload, a killed browser, an upgrade, damage to another spacewalk, a second tab, and a tab that missed another's save. If the browser won't save, the game goes on, but a reload loses what wasn't saved.
 - That each story has at least three lines where a fair gesture is misread.
+- That over a third of each deed's mark is in sight, in each of her stances and each ending.
+- That the transcripts stay whole, level and side by side on paper. The test breaks one ending into columns of 128 sizes, which Chromium does as it does sheets.
 
-The animation and the layout on paper aren't tested. The tests find a deed's mark in the markup, and don't look at its pixels.
+The animation isn't tested.
 
 ## The code
 
-It's all in site/src.
+It's in site/src. The scripts in site/test drive Chromium, for what a page test can't do.
 
 | | |
 |-|-|
