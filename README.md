@@ -6,19 +6,12 @@ A comic that you mime. The radio is dead, you're outside the airlock, and you ha
 2. If an answer looks a little off, go back to any panel and mime it differently.
 3. At the hatch, guess where your two versions of the conversation parted. Inside, read them side by side.
 
-There are three spacewalks, and each is kept in your browser. The page is written in Stet, whose pages are experimental, and it has been tried only in Chromium.
+Three spacewalks have their lines written for you. On the fourth, Off Script, you choose an errand and find your own way to say it. Each is kept in your browser. The page is written in Stet, whose pages are experimental, and it has been tried only in Chromium.
 
     stet run --watch    # serves it at http://127.0.0.1:8080, and needs Node 22.15 or later
     stet test           # some of the tests need Chromium, as do those that --scripts adds
     stet prove
     stet release        # writes the site to site/dist
-
-## Questions for the owner
-
-1. **Do her answering gestures count as things that she has physically done?** Today only the twelve deeds that mark the cabin do. A correction redraws her answers, even a somersault or a high five on the glass. The alternative is to keep her first answer beside the new one.
-2. **Should the last scene go by the news, or by the score?** Unless all of the personal matter got through, it goes by whether she ever understood its first line. So on Thursday, with Palm on glass in panel 4 and the rest right, she gets 5 of 6 lines and draws a heart, and the scene is still the one where she missed it. She can also get 0 of 6 and have "partly" understood. The alternative is to go by how many lines she got.
-3. **May two tabs that save at the same instant lose a move?** One move, with its deed, was often lost when they were up to 5 ms apart, even in different spacewalks, and never at 20 ms. One person can't click that fast. The alternative is to let only one tab play at a time.
-4. **Should the player be told of a damaged save?** Today that spacewalk just begins afresh. And a save that's been edited by hand is trusted if it passes the checks below, so a deed can be removed that way.
 
 ## The rules
 
@@ -28,13 +21,39 @@ There are three spacewalks, and each is kept in your browser. The page is writte
 
 **Both final transcripts have the same gestures in the same order.** They're the gestures as last corrected.
 
+The owner has settled these:
+
+- Her answers aren't deeds. A correction redraws them, even a somersault or a high five on the glass. Only the twelve deeds that mark the cabin stay.
+- The last scene goes by the news, and not by the score. Unless all of the personal matter got through, it's partly understood if she understood its first line in any panel, and otherwise missed.
+- Two tabs that save at one instant may lose a move.
+- A damaged spacewalk begins afresh, without notice.
+
 Where the brief was silent, these were decided:
 
-- Your lines are written for you, and what you choose is how to mime them. Any gesture is allowed, even one that can't mean the line.
+- On the first three spacewalks your lines are written for you, and what you choose is how to mime them. Any gesture is allowed, even one that can't mean the line.
 - The parting is the first panel whose meanings differ, even if the topic is the same, and even if you meet again later.
 - You can go back out and correct a panel after reading the ending. Her deeds stay done.
 - "Start over" isn't a correction. It asks first, and then throws away that whole spacewalk, deeds and all.
-- Tabs share the three spacewalks. A move in another tab drops the gesture that you'd picked, whichever spacewalk it was in. If a tab has missed a change to its spacewalk, its next move isn't made, and it shows the newer one.
+- Tabs share the spacewalks and the record. A move in another tab drops the gesture that you'd picked, whichever spacewalk it was in. If a tab has missed a change to its spacewalk, its next move isn't made, and it shows the newer one.
+
+### Off Script
+
+**An errand** is a repair, a personal matter and the topic that's on her mind, so there are 63. Its five lines may be said in any order. The first mime fixes the choice until you start over.
+
+**In each panel you pick a gesture, and then any of its meanings.** What you mean never reaches her, so changing only a meaning changes none of her readings, answers or deeds. Changing a panel's gesture, its meaning or both is one correction. You may go to the hatch after any panel, and come back to correct or add panels, up to twelve.
+
+**A line is across** if, in some panel, you meant it and she understood it. The errand is done when all five are. Its par is the fewest panels that can do it, and every errand can be done in par with no misreading.
+
+**The ending** counts each of the matter's three lines once, and takes its last scene from the spacewalk with that matter. "The repair" goes by her deeds. Where no one gesture would have got the parting's line across, it suggests a shortest run that would. A deed was never asked for unless you've meant its cause on this spacewalk, even in a panel since corrected.
+
+**The record** has your fewest panels for each errand that you've gone inside with done, counting all that were mimed. It outlasts reloads and starting over.
+
+Where the ticket was silent, these were decided:
+
+- The errand begins as the valve and going home, with supper on her mind. Your choice is saved at once, and starting over leaves it selected, for another try.
+- A line shows as said while some panel means it, so a correction can unsay it.
+- Picking another gesture drops the meaning that you'd picked.
+- The ending also names the lines that aren't across, and shows your record for the errand.
 
 ## What's proved
 
