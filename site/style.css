@@ -17,6 +17,7 @@
   --rust: #a8321c;
   --your-ink: #c8501a;
   --her-ink: #13756b;
+  --deed-ink: #34508f;
   --serif: "Iowan Old Style", "Palatino Linotype", Palatino, Georgia, "Liberation Serif", serif;
   --font-heading: var(--serif);
   --font-size: 15px;
@@ -64,7 +65,8 @@ hgroup p { max-width: 46rem; margin: 0.2rem 0 0; color: var(--mist) }
   font: 700 0.8rem/1 var(--font-sans);
 }
 
-.deed { color: var(--rust); font-weight: 700 }
+/* Every deed has the same color, so it gives no hint of whether you wanted it. */
+.deed { color: var(--deed-ink); font-weight: 700 }
 
 @media (max-width: 40rem), (max-width: 56rem) and (orientation: portrait) {
   .page { padding-inline: 0.75rem }

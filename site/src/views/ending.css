@@ -35,6 +35,7 @@ li.parting { border-top: 3px dashed var(--rust) }
 
 .note ul { margin: 0; padding-left: 1.2rem }
 .note li { margin: 0 0 0.2rem }
+.aftermath .deed { color: var(--rust) }
 details { margin-top: 0.5rem; padding: 0; border: 0; background: none }
 summary { width: fit-content; color: var(--her-ink); font: 700 0.9rem var(--font-sans); cursor: pointer }
 
