@@ -16,7 +16,12 @@ circle { fill: currentColor; stroke: currentColor; stroke-width: 3 }
 }
 @keyframes unspool { from { stroke-dashoffset: 1 } }
 
-/* The chart shrinks with the window, so its words have to grow. */
+.narrow-chart { display: none; max-width: 32rem }
+.narrow-chart text { font-size: 13px }
+.narrow-chart .thread { stroke-width: 3 }
+.narrow-chart circle { stroke-width: 2 }
+
 @media screen and (max-width: 48rem) {
-  text { font-size: 24px }
+  .wide-chart { display: none }
+  .narrow-chart { display: block }
 }
