@@ -5,7 +5,6 @@ import ./deeds { Deed }
 import ./gestures { Gesture }
 import ./meanings { Meaning }
 import ./replies { Reply, reply_to }
-import ./stories { Story }
 
 // A deed is left over if a correction has since changed the reading that prompted it.
 pub data Prompted { key deed: Deed, is_left_over: Bool }
@@ -20,14 +19,13 @@ pub data Panel {
   cabin: List<Deed>,
 }
 
-pub fn panels(story: Story, conversation: Conversation) -> List<Panel> {
+pub fn panels(meant: [Meaning], conversation: Conversation) -> List<Panel> {
+  require meant.size >= conversation.gestures.size
   claim result.map(panel => panel.gesture) == conversation.gestures
 
-  // Her answers come from her understanding, and owe nothing to the story.
+  // Her answers come from her understanding, and owe nothing to what you meant.
   claim every i, panel in result { panel.reply == reply_to(conversation.understood()[i]) }
-  claim every i, panel in result {
-    panel.index == i and panel.intended == story.beats()[i].meaning
-  }
+  claim every i, panel in result { panel.index == i and panel.intended == meant[i] }
 
   // A deed is drawn from its own panel on, whatever she now understands. Its caption is in that
   // panel.
@@ -53,7 +51,7 @@ pub fn panels(story: Story, conversation: Conversation) -> List<Panel> {
   understood = conversation.understood()
   List.filled_by(understood.size, index => Panel {
     index,
-    intended: story.beats()[index].meaning,
+    intended: meant[index],
     gesture: conversation.gestures[index],
     reply: reply_to(understood[index]),
     prompted: conversation.done.filter(done => done.panel == index).map(done => Prompted {
@@ -66,15 +64,21 @@ pub fn panels(story: Story, conversation: Conversation) -> List<Panel> {
 
 // No run of gestures and corrections rubs a deed out of a panel's picture, or takes away its
 // caption. What's required here is what every method of a Conversation keeps.
-pub proof fn deeds_stay_drawn(story: Story, before: Conversation, after: Conversation) {
+pub proof fn deeds_stay_drawn(
+  was_meant: [Meaning],
+  before: Conversation,
+  now_meant: [Meaning],
+  after: Conversation,
+) {
+  require was_meant.size >= before.gestures.size and now_meant.size >= after.gestures.size
   require before.done.is_prefix_of(after.done) and before.gestures.size <= after.gestures.size
 
-  spec now = panels(story, after)
-  claim every i, panel in panels(story, before) {
+  spec now = panels(now_meant, after)
+  claim every i, panel in panels(was_meant, before) {
     every deed in panel.cabin { now[i].cabin.has(deed) }
   }
 
-  claim every i, panel in panels(story, before) {
+  claim every i, panel in panels(was_meant, before) {
     every caption in panel.prompted { now[i].prompted.any(entry => entry.deed == caption.deed) }
   }
 }

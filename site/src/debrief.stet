@@ -1,23 +1,23 @@
 // What there is to say about a conversation, once the two of you can compare notes.
 import ./conversation { Conversation }
-import ./deeds { Deed }
+import ./errands { Matter }
 import ./gestures { Gesture }
-import ./meanings { Topic }
+import ./meanings { Meaning, Topic }
 import ./noor
-import ./stories { Outcome, Story }
+import ./stories { Outcome, Script }
 import ./transcripts { Transcripts }
 
 // The first line on the personal matter is the news itself. If she got that in any panel, then at
 // least part of the matter has reached her.
-pub fn outcome(story: Story, both: Transcripts) -> Outcome {
+pub fn outcome(matter: Matter, both: Transcripts) -> Outcome {
   // You're never told that it all got through when a line didn't, or that it didn't when it did.
-  claim if both.yours.any(line => line.meaning.topic == story.matter) {
+  claim if both.yours.any(line => line.meaning.topic == matter.topic) {
     (result == :wholly)
-      == every i, line in both.yours { line.meaning.topic != story.matter or line == both.hers[i] }
+      == every i, line in both.yours { line.meaning.topic != matter.topic or line == both.hers[i] }
   }
 
-  tally = both.tally(topic: story.matter)
-  news = both.yours.first_where(line => line.meaning.topic == story.matter) else return :missed
+  tally = both.tally(topic: matter.topic)
+  news = both.yours.first_where(line => line.meaning.topic == matter.topic) else return :missed
   if tally.understood == tally.total { return :wholly }
   if both.hers.any(line => line.meaning == news.meaning) { :partly } else { :missed }
 }
@@ -39,15 +39,15 @@ pub fn verdict(guess: Size?, parting: Size?) -> Text {
 }
 
 // What she had in mind as a panel began.
-pub fn her_topic(panel: Size, story: Story, both: Transcripts) -> Topic {
-  claim result == if panel == 0 { story.opening } else { both.hers[panel - 1].meaning.topic }
+pub fn her_topic(panel: Size, opening: Topic, both: Transcripts) -> Topic {
+  claim result == if panel == 0 { opening } else { both.hers[panel - 1].meaning.topic }
 
-  noor.topic_before(panel, story.opening, both.hers.map(line => line.meaning))
+  noor.topic_before(panel, opening, both.hers.map(line => line.meaning))
 }
 
 // Why she read a panel as she did.
-pub fn explanation(panel: Size, story: Story, both: Transcripts) -> Text {
-  topic = her_topic(panel, story, both)
+pub fn explanation(panel: Size, opening: Topic, both: Transcripts) -> Text {
+  topic = her_topic(panel, opening, both)
   line = both.hers[panel]
   if line.meaning.topic == topic {
     "She was thinking about {topic.phrase}, where {line.gesture.label} means “{line.meaning.gloss}”."
@@ -57,49 +57,45 @@ pub fn explanation(panel: Size, story: Story, both: Transcripts) -> Text {
 }
 
 // The gestures that she would have read as you meant, in that panel.
-pub fn remedies(panel: Size, story: Story, both: Transcripts) -> List<Gesture> {
+pub fn remedies(panel: Size, opening: Topic, both: Transcripts) -> List<Gesture> {
   require panel < both.yours.size
   claim never panics
   claim every gesture: Gesture {
     result.has(gesture)
-      == (noor.reading(gesture, her_topic(panel, story, both)) == both.yours[panel].meaning)
+      == (noor.reading(gesture, her_topic(panel, opening, both)) == both.yours[panel].meaning)
   }
 
-  topic = her_topic(panel, story, both)
+  topic = her_topic(panel, opening, both)
   Gesture.all.filter(gesture => noor.reading(gesture, topic) == both.yours[panel].meaning)
 }
 
-// The ending always has a gesture to suggest for the parting.
-pub proof fn parting_has_a_remedy(story: Story, both: Transcripts, panel: Size) {
-  require both.parting() == panel and both.yours.size <= story.beats().size
-  require every i, line in both.yours { line.meaning == story.beats()[i].meaning }
-  claim not remedies(panel, story, both).is_empty()
+// The ending of a script always has a gesture to suggest for the parting.
+pub proof fn parting_has_a_remedy(script: Script, both: Transcripts, panel: Size) {
+  require both.parting() == panel and both.yours.size <= script.beats().size
+  require every i, line in both.yours { line.meaning == script.beats()[i].meaning }
+  claim not remedies(panel, script.opening, both).is_empty()
 
   if panel > 0 { prove both.yours[panel - 1] == both.hers[panel - 1] }
   prove any gesture: Gesture {
-    noor.reading(gesture, her_topic(panel, story, both)) == story.beats()[panel].meaning
+    noor.reading(gesture, her_topic(panel, script.opening, both)) == script.beats()[panel].meaning
   }
 }
 
 // Correct a panel with a gesture that it suggests, and she understands that line.
 pub proof fn remedy_works(
-  story: Story,
+  meant: [Meaning],
   before: Conversation,
   after: Conversation,
   panel: Size,
   remedy: Gesture,
 ) {
-  require before.opening == story.opening and after.opening == story.opening
+  require before.opening == after.opening and meant.size >= before.gestures.size
   require panel < before.gestures.size
     and after.gestures == before.gestures.with_item_at(panel, remedy)
-  require remedies(panel, story, Transcripts(story, before)).has(remedy)
-  claim after.understood()[panel] == story.beats()[panel].meaning
+  require remedies(panel, before.opening, Transcripts(meant, before)).has(remedy)
+  claim after.understood()[panel] == meant[panel]
 
   if panel > 0 {
-    noor.earlier_panels_stand(story.opening, before.gestures, after.gestures, panel - 1)
+    noor.earlier_panels_stand(before.opening, before.gestures, after.gestures, panel - 1)
   }
-}
-
-pub fn was_wanted(deed: Deed, story: Story) -> Bool {
-  story.beats().any(beat => beat.meaning == deed.cause)
 }

@@ -1,6 +1,8 @@
 import ./helpers { mimed, obvious_monday, solution }
 
-fn monday(gestures: [Gesture]) -> Transcripts { Transcripts(:drip, mimed(:supper, gestures)) }
+fn monday(gestures: [Gesture]) -> Transcripts {
+  Transcripts(Script.drip.lines(), mimed(:supper, gestures))
+}
 
 // Monday's solution, with one gesture changed.
 fn monday_but(panel: Int, gesture: Gesture) -> Transcripts {
@@ -10,10 +12,10 @@ fn monday_but(panel: Int, gesture: Gesture) -> Transcripts {
 }
 
 test "the outcome goes by the personal matter alone" {
-  expect outcome(:drip, monday(solution(:drip))) == :wholly
-  expect outcome(:drip, monday_but(2, :wrist)) == :wholly
-  expect outcome(:drip, monday_but(8, :thumb)) == :partly
-  expect outcome(:drip, monday(obvious_monday)) == :missed
+  expect outcome(:home, monday(solution(:drip))) == :wholly
+  expect outcome(:home, monday_but(2, :wrist)) == :wholly
+  expect outcome(:home, monday_but(8, :thumb)) == :partly
+  expect outcome(:home, monday(obvious_monday)) == :missed
 }
 
 test "a guess can be right, early, late, or about a parting that never came" {
@@ -27,23 +29,23 @@ test "a guess can be right, early, late, or about a parting that never came" {
 }
 
 test "a misreading is explained by the topic that she kept, or the one that she left" {
-  expect explanation(5, :drip, monday(obvious_monday))
+  expect explanation(5, :supper, monday(obvious_monday))
     == "She was thinking about the valve, where Soar means “spraying away”."
-  expect explanation(0, :drip, monday_but(0, :soar))
+  expect explanation(0, :supper, monday_but(0, :soar))
     == "She was thinking about supper, where Soar means nothing. So she took it for “an astronaut like you”, and a change of subject."
 }
 
 test "there's always a remedy for the parting, and following them ends in agreement" (
-  story: Story,
+  script: Script,
   gestures: [Gesture; 12],
 ) {
-  var conversation = mimed(story.opening, gestures), mended = -1
-  while Transcripts(story, conversation).parting() is some(panel) {
+  var conversation = mimed(script.opening, gestures), mended = -1
+  while Transcripts(script.lines(), conversation).parting() is some(panel) {
     expect panel > mended
-    remedy = remedies(panel, story, Transcripts(story, conversation))[0]
+    remedy = remedies(panel, script.opening, Transcripts(script.lines(), conversation))[0]
     expect conversation.mime(panel, remedy)
     mended = panel
   }
 
-  expect conversation.has_done(story.repair)
+  expect conversation.has_done(script.repair.deed)
 }

@@ -7,9 +7,10 @@ import ./walk { Place }
 
 pub var story = saves.last_story
 
-live walk = saves.logbook.walk(@story)
+pub live walk = saves.logbook.walk(@story)
 pub live conversation = @walk.conversation
 pub live place = @walk.place
+pub live errand = @walk.errand()
 
 // The earlier panel that you've gone back to.
 pub var revisiting: Int? = none
@@ -22,7 +23,7 @@ pub var rethink: Rethink? = none
 pub var rehearsing: Gesture? = none
 pub var is_hint_shown = false
 
-pub live panels = comic.panels(@story, @conversation)
+pub live panels = comic.panels(@walk.meant(), @conversation)
 pub live deeds = @conversation.deeds()
 
 // The panel that you're choosing a gesture for.

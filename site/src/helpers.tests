@@ -4,7 +4,7 @@ import ./conversation { Conversation }
 import ./deeds { Deed }
 import ./gestures { Gesture }
 import ./meanings { Topic }
-import ./stories { Story }
+import ./stories { Script, Story }
 
 pub fn mimed(opening: Topic, gestures: [Gesture]) -> Conversation {
   var conversation = Conversation(opening)
@@ -17,11 +17,15 @@ pub const obvious_monday: [Gesture; 12] = [
   :point, :flutter, :pinch, :twist, :thumb, :soar, :wrist, :cross, :heart, :cradle, :palm, :thumb,
 ]
 
-// One way through each story, worked out by hand.
-pub table solution(story: Story) -> [Gesture; 12] {
+// One way through each script, worked out by hand.
+pub table solution(script: Script) -> [Gesture; 12] {
   :drip     => [:point, :flutter, :pinch, :twist, :thumb, :circle, :wrist, :cross, :heart, :flutter, :palm, :thumb]
   :gerald   => [:cradle, :cross, :wrist, :twist, :heart, :pinch, :wrist, :flutter, :twist, :soar, :palm, :thumb]
   :dead_air => [:pinch, :flutter, :wrist, :cradle, :wrist, :flutter, :soar, :twist, :cross, :point, :thumb, :palm]
+}
+
+pub fn story_of(script: Script) -> Story {
+  Story.all.first_where(story => story.script == script) else panic("no story has that script")
 }
 
 pub fn open_story(tab: BrowserTab, title: Str) { tab.click(css(".walk b", text: title)) }

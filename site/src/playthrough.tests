@@ -4,18 +4,18 @@ import random
 import test_tabs { BrowserTab, css, open_tab, role }
 import ./deeds { Deed }
 import ./gestures { Gesture }
-import ./helpers { correct, gestures_in_strip, open_story, play, solution }
+import ./helpers { correct, gestures_in_strip, open_story, play, solution, story_of }
 import ./meanings { Meaning }
 import ./noor { reading }
 import ./replies { reply_to }
-import ./stories { Story }
+import ./stories { Script }
 
 with test_tabs
 
 type Spot = window | hatch | inside
 
 data Model {
-  story: Story,
+  script: Script,
   gestures: List<Gesture> = [],
   done: List<(Deed, Int)> = [],
   corrections: Int = 0,
@@ -23,7 +23,7 @@ data Model {
 }
 
 fn Model.understood(self) -> List<Meaning> {
-  var topic = @story.opening, understood = List<Meaning>()
+  var topic = @script.opening, understood = List<Meaning>()
   for gesture in @gestures {
     meaning = reading(gesture, topic)
     understood.push(meaning)
@@ -33,7 +33,9 @@ fn Model.understood(self) -> List<Meaning> {
   understood
 }
 
-fn Model.meant(self) -> List<Meaning> { @story.beats()[..@gestures.size].map(beat => beat.meaning) }
+fn Model.meant(self) -> List<Meaning> {
+  @script.beats()[..@gestures.size].map(beat => beat.meaning)
+}
 
 fn Model.deeds_through(self, last_panel: Int) -> List<Deed> {
   @done.filter(((_, panel)) => panel <= last_panel).map(((deed, _)) => deed)
@@ -80,11 +82,11 @@ fn expect_answers(tab: BrowserTab, model: Model, staged: Int) {
 
 test "in every panel of every story, she answers the gesture and not the line" {
   set_time_limit(480s)
-  story = each(Story.all)
+  script = each(Script.all)
   tab = open_tab("/")
-  open_story(tab, story.title)
-  var so_far = Model { story }
-  for panel, right in solution(story) {
+  open_story(tab, story_of(script).title)
+  var so_far = Model { script }
+  for panel, right in solution(script) {
     save = tab.stored(:unsent, "logbook")
     for gesture in Gesture.all {
       var model = copy so_far
@@ -99,13 +101,13 @@ test "in every panel of every story, she answers the gesture and not the line" {
 
 test "a correction that could mean the line is read from her topic too" {
   set_time_limit(120s)
-  story = each(Story.all)
+  script = each(Script.all)
   tab = open_tab("/")
-  open_story(tab, story.title)
-  var model = Model { story }
-  for gesture in solution(story) { mime_next(tab, edit model, gesture) }
-  for panel, right in solution(story) {
-    line = story.beats()[panel].meaning
+  open_story(tab, story_of(script).title)
+  var model = Model { script }
+  for gesture in solution(script) { mime_next(tab, edit model, gesture) }
+  for panel, right in solution(script) {
+    line = script.beats()[panel].meaning
     traps = Gesture.all.filter(other => other != right and noor.can_mean(other, line))
     if traps.is_empty() { continue }
     for gesture in traps + [right] {
@@ -158,7 +160,7 @@ fn expect_ending(tab: BrowserTab, model: Model) {
 
   deeds = model.deeds_through(11)
   expect tab.texts(css(".score dd"))[0]
-    == if deeds.has(model.story.repair) { "Done" } else { "Not done" }
+    == if deeds.has(model.script.repair.deed) { "Done" } else { "Not done" }
   expect_marks(tab, ".ending .picture", deeds)
   expect tab.texts(css(".aftermath li")) == deeds.map(deed => if meant.has(deed.cause) {
     Text(deed.account)
@@ -189,7 +191,7 @@ fn go_to_window(tab: BrowserTab, edit model: Model) {
 // Mimes any panels that are left from the story's solution.
 fn go_to_hatch(tab: BrowserTab, edit model: Model) {
   go_to_window(tab, edit model)
-  for gesture in solution(model.story)[model.gestures.size..] {
+  for gesture in solution(model.script)[model.gestures.size..] {
     mime_next(tab, edit model, gesture)
   }
 
@@ -221,7 +223,7 @@ fn take_step(tab: BrowserTab, edit model: Model, step: Step, panel: Int, gesture
     :start_over => {
       tab.click("Start over")
       tab.click("Forget it all")
-      model = Model { story: model.story }
+      model = Model { script: model.script }
       expect_page(tab, model)
       mime_next(tab, edit model, gesture)
     }
@@ -232,7 +234,7 @@ fn take_step(tab: BrowserTab, edit model: Model, step: Step, panel: Int, gesture
     :reload => {
       // It opens at the spacewalk that was last chosen, perhaps in the other tab.
       tab.reload()
-      open_story(tab, model.story.title)
+      open_story(tab, story_of(model.script).title)
     }
   }
 }
@@ -249,11 +251,11 @@ test "two tabs agree with the model, whatever is done in either" {
   var rng = random.new(each(0..6)), steps = steps_in_a_game
   rng.shuffle(edit steps)
   tabs = [open_tab("/"), open_tab("/")]
-  var models = Story.all.map(story => Model { story })
+  var models = Script.all.map(script => Model { script })
 
   // Every walk begins with a deed to lose.
   for edit model in models {
-    open_story(tabs[0], model.story.title)
+    open_story(tabs[0], story_of(model.script).title)
     for gesture in [Gesture.twist, :palm] { mime_next(tabs[0], edit model, gesture) }
     expect not model.done.is_empty()
   }
@@ -261,8 +263,13 @@ test "two tabs agree with the model, whatever is done in either" {
   for turn in steps.chunks(3) {
     tab = tabs[rng.below(2)]
     edit model = models[rng.below(3)]
-    onward = "On to {model.story.day}"
-    if tab.is_visible(onward) { tab.click(onward) } else { open_story(tab, model.story.title) }
+    onward = "On to {story_of(model.script).day}"
+    if tab.is_visible(onward) {
+      tab.click(onward)
+    } else {
+      open_story(tab, story_of(model.script).title)
+    }
+
     expect_page(tab, model)
     for step in turn {
       take_step(tab, edit model, step, rng.below(model.gestures.size), Gesture.all[rng.below(12)])
@@ -272,7 +279,7 @@ test "two tabs agree with the model, whatever is done in either" {
 
   for model in models {
     for tab in tabs {
-      open_story(tab, model.story.title)
+      open_story(tab, story_of(model.script).title)
       expect_page(tab, model)
     }
   }

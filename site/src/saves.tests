@@ -91,7 +91,7 @@ test "any damage to any spacewalk's save leaves the other two as they were" {
     (sound, "null"),
     (sound, "\{}"),
     (`"story":"`, `"story":"sunday_`),
-    (json.quote(story.opening.name), `"us"`),
+    (json.quote(story.script.opening.name), `"us"`),
     (`"twist"`, `"wink"`),
     (`"twist"`, List.filled(12, `"twist"`).join(",")),
     (`"deed":"`, `"deed":"un`),

@@ -1,19 +1,29 @@
 // What you're trying to say on each of three spacewalks.
 import json { Json }
 import ./conversation { panel_count }
-import ./deeds { Deed }
+import ./errands { Errand, Matter, Repair }
 import ./gestures { Gesture }
 import ./meanings { Meaning, Topic }
 import ./noor
 
-// The opening is what Noor has in mind when you knock, and the matter is the personal topic.
-pub table Story | day: Str   | title: Str | opening: Topic | repair: Deed | matter: Topic {
-  drip          | "Monday"   | "The Drip" | :supper        | :shut_valve  | :home
-  gerald        | "Tuesday"  | "Gerald"   | :valve         | :fixed_lamp  | :child
-  dead_air      | "Thursday" | "Dead Air" | :home          | :fitted_fuse | :us
+pub table Story | day: Str   | title: Str | script: Script {
+  drip          | "Monday"   | "The Drip" | :drip
+  gerald        | "Tuesday"  | "Gerald"   | :gerald
+  dead_air      | "Thursday" | "Dead Air" | :dead_air
 }
 
 pub Story is Json
+
+// A script does one errand, in twelve lines that are written for you.
+pub table Script | opening: Topic | repair: Repair | matter: Matter {
+  drip           | :supper        | :valve         | :home
+  gerald         | :valve         | :lamp          | :child
+  dead_air       | :home          | :radio         | :us
+}
+
+pub fn Script.errand(self) -> Errand {
+  Errand { repair: @repair, matter: @matter, opening: @opening }
+}
 
 // A line that you have to get across, with the narration that leads up to it.
 pub data Beat { lead_in: Text, meaning: Meaning }
@@ -65,7 +75,7 @@ const dead_air_beats: [Beat; panel_count] = [
   beat(:and_you, "No. You do need to know."),
 ]
 
-pub fn Story.beats(self) -> [Beat; panel_count] {
+pub fn Script.beats(self) -> [Beat; panel_count] {
   match self {
     :drip => drip_beats
     :gerald => gerald_beats
@@ -73,18 +83,26 @@ pub fn Story.beats(self) -> [Beat; panel_count] {
   }
 }
 
-// Every story can be understood word for word: while she's with you, some gesture gets the next
+pub fn Script.lines(self) -> List<Meaning> {
+  claim result.size == panel_count and every i, beat in @beats() { result[i] == beat.meaning }
+
+  @beats().map(beat => beat.meaning)
+}
+
+// Every script can be understood word for word: while she's with you, some gesture gets the next
 // line across.
-claim every story: Story {
-  every i, beat in story.beats() {
+claim every script: Script {
+  every i, beat in script.beats() {
     any gesture: Gesture {
-      noor.reading(gesture, if i == 0 { story.opening } else { story.beats()[i - 1].meaning.topic })
-        == beat.meaning
+      noor.reading(
+        gesture,
+        if i == 0 { script.opening } else { script.beats()[i - 1].meaning.topic },
+      ) == beat.meaning
     }
   }
 }
 
-pub table prologue(story: Story) -> Str {
+pub table prologue(script: Script) -> Str {
   :drip     => "The radio is dead, and you have two things to tell Noor: a small one about a valve, and a large one about your life. You knock. She drifts over, thinking about supper."
   :gerald   => "The radio is still dead, the tomato plant looks ill, and you haven't told her why you're leaving. You knock. Noor has had one eye on that valve all night."
   :dead_air => "It's your last spacewalk, and the last hour with nobody listening. You knock. Noor is brooding about your going home."
@@ -94,16 +112,16 @@ pub table prologue(story: Story) -> Str {
 pub type Outcome = missed | partly | wholly
 
 // What happens once you're inside.
-pub table epilogue(story: Story, outcome: Outcome) -> Str {
-  :drip     | :missed => "She is talking before you even have your helmet off. It takes you both a minute to notice that it's about something else."
-  :drip     | :partly => "She doesn't wait for you to get your helmet off. “I got that you're leaving,” she says. “Then you lost me. Do the rest again, with your mouth.”"
-  :drip     | :wholly => "She doesn't wait for you to get your helmet off. “Friday,” she says. “You might have picked a longer week.”"
-  :gerald   | :missed => "You come through the hatch holding out the photograph. She studies it kindly. “Sweet,” she says. “Whose is she?”"
-  :gerald   | :partly => "She's hugging you before the hatch is fully open. “A daughter!” she says. “And then something else, which I'm afraid I just agreed to.”"
-  :gerald   | :wholly => "She's waiting at the hatch. “You'll be terrible for a month,” she says, “and then you'll be wonderful. Show me the photograph.”"
-  :dead_air | :missed => "You float in with your heart going like a pump. “Good talk,” says Noor. “I think I got most of it.”"
-  :dead_air | :partly => "She doesn't quite look at you. “There was one part that I'm fairly sure of,” she says. “I'd like to hear it anyway.”"
-  :dead_air | :wholly => "For a while, neither of you says anything, though you finally can. “Second week,” says Noor. “I was slower than you.”"
+pub table epilogue(matter: Matter, outcome: Outcome) -> Str {
+  :home  | :missed => "She is talking before you even have your helmet off. It takes you both a minute to notice that it's about something else."
+  :home  | :partly => "She doesn't wait for you to get your helmet off. “I got that you're leaving,” she says. “Then you lost me. Do the rest again, with your mouth.”"
+  :home  | :wholly => "She doesn't wait for you to get your helmet off. “Friday,” she says. “You might have picked a longer week.”"
+  :child | :missed => "You come through the hatch holding out the photograph. She studies it kindly. “Sweet,” she says. “Whose is she?”"
+  :child | :partly => "She's hugging you before the hatch is fully open. “A daughter!” she says. “And then something else, which I'm afraid I just agreed to.”"
+  :child | :wholly => "She's waiting at the hatch. “You'll be terrible for a month,” she says, “and then you'll be wonderful. Show me the photograph.”"
+  :us    | :missed => "You float in with your heart going like a pump. “Good talk,” says Noor. “I think I got most of it.”"
+  :us    | :partly => "She doesn't quite look at you. “There was one part that I'm fairly sure of,” she says. “I'd like to hear it anyway.”"
+  :us    | :wholly => "For a while, neither of you says anything, though you finally can. “Second week,” says Noor. “I was slower than you.”"
 }
 
 pub fn Story.next(self) -> Story? { Story.all.get(Int(self) + 1) }

@@ -3,14 +3,15 @@ import ./helpers { solution }
 import ./noor
 
 test "every story can be understood word for word" {
-  story = each(Story.all)
-  expect noor.understand(story.opening, solution(story)) == story.beats().map(beat => beat.meaning)
+  script = each(Script.all)
+  expect noor.understand(script.opening, solution(script))
+    == script.beats().map(beat => beat.meaning)
 }
 
 test "every story has at least three lines where a fair gesture is misread" {
-  story = each(Story.all)
-  var topic = story.opening, traps = 0
-  for beat in story.beats() {
+  script = each(Script.all)
+  var topic = script.opening, traps = 0
+  for beat in script.beats() {
     fair = Gesture.all.filter(gesture => noor.can_mean(gesture, beat.meaning))
     if fair.any(gesture => noor.reading(gesture, topic) != beat.meaning) { traps += 1 }
     topic = beat.meaning.topic
@@ -20,7 +21,7 @@ test "every story has at least three lines where a fair gesture is misread" {
 }
 
 test "every story asks for its repair, and raises its personal matter" {
-  story = each(Story.all)
-  expect story.beats().any(beat => beat.meaning == story.repair.cause)
-  expect story.beats().count(beat => beat.meaning.topic == story.matter) >= 6
+  script = each(Script.all)
+  expect script.beats().any(beat => beat.meaning == script.repair.deed.cause)
+  expect script.beats().count(beat => beat.meaning.topic == script.matter.topic) >= 6
 }

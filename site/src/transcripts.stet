@@ -3,7 +3,6 @@
 import ./conversation { Conversation }
 import ./gestures { Gesture }
 import ./meanings { Meaning, Topic }
-import ./stories { Story }
 
 pub data Line { gesture: Gesture, meaning: Meaning }
 
@@ -12,27 +11,25 @@ pub type Transcripts { pub readonly yours: List<Line>, pub readonly hers: List<L
   claim @yours.size == @hers.size
   claim every i in 0..@yours.size { @yours[i].gesture == @hers[i].gesture }
 
-pub fn Transcripts.new(story: Story, conversation: Conversation) -> Transcripts {
+pub fn Transcripts.new(meant: [Meaning], conversation: Conversation) -> Transcripts {
+  require meant.size >= conversation.gestures.size
   claim result.yours.map(line => line.gesture) == conversation.gestures
-  claim every i, line in result.yours { line.meaning == story.beats()[i].meaning }
+  claim every i, line in result.yours { line.meaning == meant[i] }
 
-  // Her side comes from the conversation alone, whichever story you had in mind.
+  // Her side comes from the conversation alone, whatever you meant.
   claim result.hers.map(line => line.meaning) == conversation.understood()
 
   gestures = conversation.gestures
-  beats = story.beats()
   understood = conversation.understood()
   Transcripts {
-    yours: List.filled_by(gestures.size, i => Line {
-      gesture: gestures[i],
-      meaning: beats[i].meaning,
-    }),
+    yours: List.filled_by(gestures.size, i => Line { gesture: gestures[i], meaning: meant[i] }),
     hers: List.filled_by(gestures.size, i => Line { gesture: gestures[i], meaning: understood[i] }),
   }
 }
 
 // What you meant can't leak into her side.
-pub proof fn intent_is_hidden(conversation: Conversation, one: Story, other: Story) {
+pub proof fn intent_is_hidden(conversation: Conversation, one: [Meaning], other: [Meaning]) {
+  require min(one.size, other.size) >= conversation.gestures.size
   claim Transcripts(one, conversation).hers == Transcripts(other, conversation).hers
 }
 

@@ -1,7 +1,8 @@
 import ./helpers { mimed, obvious_monday, solution }
+import ./stories { Script }
 
 test "the obvious Monday parts at the sixth panel, and meets again at the tenth" {
-  both = Transcripts(:drip, mimed(:supper, obvious_monday))
+  both = Transcripts(Script.drip.lines(), mimed(:supper, obvious_monday))
   expect both.parting() == 5
   expect both.yours[5..9].map(line => line.meaning) == [:going_home, :on_friday, :for_good, :sorry]
   expect both.hers[5..9].map(line => line.meaning)
@@ -12,18 +13,18 @@ test "the obvious Monday parts at the sixth panel, and meets again at the tenth"
 }
 
 test "versions that agree never part, and nor do empty ones" {
-  story = each(Story.all)
-  expect Transcripts(story, mimed(story.opening, solution(story))).parting() is none
-  expect Transcripts(story, mimed(story.opening, [])).parting() is none
+  script = each(Script.all)
+  expect Transcripts(script.lines(), mimed(script.opening, solution(script))).parting() is none
+  expect Transcripts(script.lines(), mimed(script.opening, [])).parting() is none
 }
 
 test "a wrong meaning under the right topic is a parting too" {
-  expect Transcripts(:drip, mimed(:supper, [:point, :pinch])).parting() == 1
+  expect Transcripts(Script.drip.lines(), mimed(:supper, [:point, :pinch])).parting() == 1
 }
 
 test "what you meant makes no difference to her side" (gestures: [Gesture; 12], opening: Topic) {
   conversation = mimed(opening, gestures)
-  monday = Transcripts(:drip, conversation)
-  thursday = Transcripts(:dead_air, conversation)
+  monday = Transcripts(Script.drip.lines(), conversation)
+  thursday = Transcripts(Script.dead_air.lines(), conversation)
   expect monday.hers == thursday.hers and monday.yours != thursday.yours
 }

@@ -8,7 +8,7 @@ fn walked(story: Story, gestures: [Gesture]) -> Walk {
 
 test "Hand on heart in Thursday's fourth panel is an apology, though you meant love" {
   walk = walked(:dead_air, [:pinch, :flutter, :wrist, :heart])
-  expect walk.story.beats()[3].meaning == :love_you
+  expect walk.meant()[3] == :love_you
   expect walk.conversation.gestures[3] == :heart and walk.conversation.understood()[3] == :my_fault
 }
 

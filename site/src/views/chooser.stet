@@ -7,7 +7,7 @@ import ../meanings { Meaning }
 import ../noor { can_mean, meanings_of }
 
 pub view Chooser(panel: Int) {
-  beat = game.story.beats()[panel]
+  beat = game.story.script.beats()[panel]
   is_correction = game.revisiting is not none
 
   <form class="chooser" on.submit={game.mime()}>

@@ -9,8 +9,8 @@ import ../transcripts { Line, Transcripts }
 import ./threads { Threads }
 
 pub view Ending(guess: Size?) {
-  live both = Transcripts(game.story, game.conversation)
-  live outcome = debrief.outcome(game.story, @both)
+  live both = game.walk.transcripts()
+  live outcome = debrief.outcome(game.errand.matter, @both)
   parting = @both.parting()
 
   <article class="ending">
@@ -26,7 +26,7 @@ pub view Ending(guess: Size?) {
           }
         </h2>
         <p class="verdict">{debrief.verdict(guess, parting)}</p>
-        <p class="epilogue">{epilogue(game.story, @outcome)}</p>
+        <p class="epilogue">{epilogue(game.errand.matter, @outcome)}</p>
         <Score both={@both}/>
       </div>
     </header>
@@ -67,14 +67,14 @@ pub view Ending(guess: Size?) {
 }
 
 view Score(both: Transcripts) {
-  matter = both.tally(topic: game.story.matter)
+  matter = both.tally(topic: game.errand.matter.topic)
   all = both.tally()
 
   <dl class="score">
     <div>
       <dt>"The repair"</dt>
       <dd>
-        if game.conversation.has_done(game.story.repair) { "Done" } else { "Not done" }
+        if game.conversation.has_done(game.errand.repair.deed) { "Done" } else { "Not done" }
       </dd>
     </div>
     <div><dt>"The other thing"</dt><dd>"{matter.understood} of {matter.total} lines"</dd></div>
@@ -118,11 +118,11 @@ view Mimed(panel: Int, line: Line) {
 }
 
 view Parting(panel: Size, both: Transcripts) {
-  remedies = debrief.remedies(panel, game.story, both).map(gesture => gesture.label)
+  remedies = debrief.remedies(panel, game.errand.opening, both).map(gesture => gesture.label)
 
   <section class="note why">
     <h3>"What happened in panel {panel + 1}"</h3>
-    <p>{debrief.explanation(panel, game.story, both)}</p>
+    <p>{debrief.explanation(panel, game.errand.opening, both)}</p>
     <details>
       <summary>"What would have worked?"</summary>
       <p>"{remedies.join(" or ")}."</p>
@@ -140,7 +140,7 @@ view Aftermath() {
       for deed in game.deeds {
         <li>
           {deed.account}
-          if not debrief.was_wanted(deed, game.story) {
+          if not game.walk.has_asked_for(deed) {
             " " <b class="deed">"You never asked for that."</b>
           }
         </li>

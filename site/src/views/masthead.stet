@@ -6,7 +6,6 @@ import ../conversation { panel_count }
 import ../game
 import ../saves
 import ../stories { Story }
-import ../transcripts { Transcripts }
 import ../walk { Walk }
 import ./help { Help }
 
@@ -46,11 +45,7 @@ pub view Masthead() {
 fn progress(walk: Walk) -> Text {
   mimed = walk.conversation.gestures.size
   if walk.place is :inside(_) {
-    if Transcripts(walk.story, walk.conversation).parting() is none {
-      "understood"
-    } else {
-      "misread"
-    }
+    if walk.transcripts().parting() is none { "understood" } else { "misread" }
   } else if mimed == 0 {
     "new"
   } else {
