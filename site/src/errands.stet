@@ -1,4 +1,5 @@
 // What a spacewalk is for: a repair and a personal matter, with something else on Noor's mind.
+import json { Json }
 import ./deeds { Deed }
 import ./gestures { Gesture }
 import ./meanings { Meaning, Topic }
@@ -19,6 +20,8 @@ pub table Matter | topic: Topic | lines: [Meaning; 3] {
 
 // The opening is what Noor has in mind when you knock.
 pub data Errand { repair: Repair, matter: Matter, opening: Topic }
+
+pub Errand is Json
 
 pub const all: List<Errand> = list_errands()
 
