@@ -6,6 +6,7 @@ import ./logbook { Logbook }
 import ./saves
 import ./views/chooser { Chooser }
 import ./views/ending { Ending }
+import ./views/errand { ErrandLines }
 import ./views/hatch { AllMimed, Hatch }
 import ./views/masthead { Masthead }
 import ./views/stage { Stage }
@@ -20,8 +21,8 @@ claim never uses Logbook.new except [saves.earlier_save]
 claim never uses Logbook.read except [saves.earlier_save, saves.saved]
 
 // What reaches the logbook is the player's pick.
-claim before Logbook.mime(_, seen, panel, gesture) {
-  game.pick returned some((seen.story, panel, gesture))
+claim before Logbook.mime(_, seen, panel, gesture, meaning) {
+  game.pick returned some((seen.story, panel, gesture, meaning))
 }
 
 // No handler goes around saves.stet, to write to storage or to show Noor a gesture.
@@ -48,6 +49,7 @@ view AtTheWindow() {
   <div class="window">
     <Stage/>
     <div class="beside">
+      if game.is_off_script { <ErrandLines/> }
       if game.choosing is some(panel) { <Chooser panel={panel}/> } else { <AllMimed/> }
     </div>
     <Pips/>

@@ -1,6 +1,7 @@
 // The state of the game, and everything that the player can do to it.
 import ./comic { Panel, Rethink }
 import ./gestures { Gesture }
+import ./meanings { Meaning }
 import ./saves
 import ./stories { Story }
 import ./walk { Place }
@@ -11,6 +12,7 @@ pub live walk = saves.logbook.walk(@story)
 pub live conversation = @walk.conversation
 pub live place = @walk.place
 pub live errand = @walk.errand()
+pub live is_off_script = @story.script is none
 
 // The earlier panel that you've gone back to.
 pub var revisiting: Int? = none
@@ -21,6 +23,9 @@ pub var rethink: Rethink? = none
 
 // The gesture that you're trying out. Noor doesn't see it until it's mimed.
 pub var rehearsing: Gesture? = none
+
+// What you'll mean by it, if there's no script to say.
+pub var intending: Meaning? = none
 pub var is_hint_shown = false
 
 pub live panels = comic.panels(@walk.meant(), @conversation)
@@ -45,33 +50,50 @@ pub live picked: Gesture? = if @rehearsing is none and @revisiting is not none {
   @rehearsing
 }
 
+pub live picked_meaning: Meaning? = if @rehearsing is none and @revisiting is not none {
+  @staged?.intended
+} else {
+  @intending
+}
+
+pub live is_ready = @rehearsing is not none and (@intending is not none or not @is_off_script)
+
 // Picking what a panel already has isn't a correction, so there's nothing to rehearse.
 pub fn rehearse(gesture: Gesture) {
   claim @rehearsing == gesture or (@rehearsing is none and @revisiting is not none)
 
   is_unchanged = @revisiting is not none and @staged?.gesture == gesture
   @rehearsing = if is_unchanged { none } else { gesture }
+  @intending = none
+}
+
+// A new meaning is a correction even if the gesture is the same, so that's rehearsed too.
+pub fn intend(meaning: Meaning) {
+  is_unchanged =
+    @revisiting is not none and @staged?.gesture == @picked and @staged?.intended == meaning
+  @rehearsing = if is_unchanged { none } else { @picked }
+  @intending = if is_unchanged { none } else { meaning }
 }
 
 pub fn show_hint() { @is_hint_shown = true }
 
-// The story and the panel that you're on, and the gesture that you're about to mime there.
-pub fn pick() -> (Story, Int, Gesture)? {
+// The story and the panel that you're on, and what you're about to mime and mean there.
+pub fn pick() -> (Story, Int, Gesture, Meaning?)? {
   claim (result is none) == (@choosing is none or @rehearsing is none)
-  claim if result is some((story, panel, gesture)) {
-    @story == story and @choosing == panel and @rehearsing == gesture
+  claim if result is some((story, panel, gesture, meaning)) {
+    @story == story and @choosing == panel and @rehearsing == gesture and @intending == meaning
   }
 
-  (@story, try @choosing, try @rehearsing)
+  (@story, try @choosing, try @rehearsing, @intending)
 }
 
 pub fn mime() {
-  if @rehearsing is none { return }
+  if not @is_ready { return }
 
   // This comes first, since saving clears it if another tab turns out to have changed the walk.
   @just_mimed = @choosing
-  (chosen, panel, gesture) = pick() else return
-  @rethink = saves.mime(chosen, panel, gesture)
+  (chosen, panel, gesture, meaning) = pick() else return
+  @rethink = saves.mime(chosen, panel, gesture, meaning)
   reset_chooser()
   if @place == :window { show_stage() } else { show_place() }
 }
@@ -135,5 +157,6 @@ pub fn forget_choices() {
 fn reset_chooser() {
   @revisiting = none
   @rehearsing = none
+  @intending = none
   @is_hint_shown = false
 }

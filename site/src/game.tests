@@ -8,6 +8,7 @@ with test_tabs
 fn progress(tab: BrowserTab) -> List<Text> { tab.texts(css(".walk small")) }
 
 test "all three spacewalks can be played through, one after another" {
+  set_time_limit(120s)
   tab = open_tab("/")
   finish(tab, solution(:drip))
   tab.click("On to Tuesday")
@@ -17,7 +18,8 @@ test "all three spacewalks can be played through, one after another" {
   finish(tab, solution(:dead_air))
   expect tab.has_text(css(".epilogue"), "Second week")
   expect tab.count(css(".aftermath li")) == 2 and tab.count(css(".aftermath .deed")) == 0
-  expect progress(tab) == ["Monday · understood", "Tuesday · understood", "Thursday · understood"]
+  expect progress(tab)
+    == ["Monday · understood", "Tuesday · understood", "Thursday · understood", "Someday · new"]
 }
 
 test "going on to a spacewalk that's already begun finds it as it was left" {
@@ -63,7 +65,7 @@ test "a save from the first version is carried forward, and doesn't come back af
   tab.click("Start over")
   tab.click("Forget it all")
   tab.reload()
-  expect progress(tab) == ["Monday · new", "Tuesday · 1 of 12", "Thursday · new"]
+  expect progress(tab) == ["Monday · new", "Tuesday · 1 of 12", "Thursday · new", "Someday · new"]
 }
 
 test "a reload keeps the ending and the guess" {
@@ -90,7 +92,8 @@ test "switching spacewalks drops a half-made correction, and keeps each conversa
   expect tab.is_visible("Panel 1 of 12") and tab.is_disabled("Mime it")
   expect marks_on_stage(tab).is_empty()
   play(tab, [:pinch])
-  expect progress(tab) == ["Monday · 2 of 12", "Tuesday · new", "Thursday · 1 of 12"]
+  expect progress(tab)
+    == ["Monday · 2 of 12", "Tuesday · new", "Thursday · 1 of 12", "Someday · new"]
   open_story(tab, "The Drip")
   expect gestures_in_strip(tab) == ["Circle", "Flutter"] and marks_on_stage(tab) == [:heated_soup]
 }
@@ -107,7 +110,7 @@ test "starting over asks first, and forgets only that spacewalk" {
   tab.click("Start over")
   tab.click("Forget it all")
   expect marks_on_stage(tab).is_empty()
-  expect progress(tab) == ["Monday · 1 of 12", "Tuesday · new", "Thursday · new"]
+  expect progress(tab) == ["Monday · 1 of 12", "Tuesday · new", "Thursday · new", "Someday · new"]
 }
 
 test "two tabs share one conversation, and neither undoes what the other had her do" {

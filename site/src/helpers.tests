@@ -3,7 +3,7 @@ import test_tabs { BrowserTab, css, role }
 import ./conversation { Conversation }
 import ./deeds { Deed }
 import ./gestures { Gesture }
-import ./meanings { Topic }
+import ./meanings { Meaning, Topic }
 import ./stories { Script, Story }
 
 pub fn mimed(opening: Topic, gestures: [Gesture]) -> Conversation {
@@ -36,6 +36,40 @@ pub fn play(tab: BrowserTab, gestures: [Gesture]) {
     tab.click("Mime it")
   }
 }
+
+// A panel off script: a gesture, and what you mean by it.
+pub type Said = (Gesture, Meaning)
+
+pub fn pick_meaning(tab: BrowserTab, meaning: Meaning) {
+  tab.click(role(:radio, "{meaning.gloss} ({meaning.topic.label})"))
+}
+
+pub fn say(tab: BrowserTab, panels: [Said]) {
+  for (gesture, meaning) in panels {
+    tab.click(role(:radio, gesture.label))
+    pick_meaning(tab, meaning)
+    tab.click("Mime it")
+  }
+}
+
+pub fn resay(tab: BrowserTab, panel: Int, gesture: Gesture, meaning: Meaning) {
+  tab.click("Go back to panel {panel}")
+  tab.click(role(:radio, gesture.label))
+  pick_meaning(tab, meaning)
+  tab.click("Correct it")
+}
+
+// The valve and going home, in par, with supper on her mind.
+pub const valve_and_home: List<Said> = [
+  (:point, :that_valve), (:flutter, :dripping), (:twist, :turn_it), (:circle, :going_home),
+  (:wrist, :on_friday), (:palm, :miss_you),
+]
+
+// The same but for panel 4, from which on she's still thinking about the valve.
+pub const valve_and_soar: List<Said> = [
+  (:point, :that_valve), (:flutter, :dripping), (:twist, :turn_it), (:soar, :going_home),
+  (:wrist, :on_friday), (:palm, :miss_you),
+]
 
 // The deeds whose marks are drawn in one picture, in the order of their table.
 pub fn marks_in(tab: BrowserTab, picture: Str) -> List<Deed> {

@@ -1,6 +1,7 @@
 // What's kept in the browser: a walk for each story that has been begun.
 import json { Json }
 import ./gestures { Gesture }
+import ./meanings { Meaning }
 import ./stories { Story }
 import ./walk { Place, Walk }
 
@@ -50,17 +51,25 @@ pub fn Logbook.walk(self, story: Story) -> Walk {
 
 // `seen` is the walk that the player was looking at. If another tab has changed it since, the move
 // could mean something else now, so it's refused. Returns false if nothing changed.
-pub fn Logbook.mime(edit self, seen: Walk, panel: Int, gesture: Gesture) -> Bool {
+pub fn Logbook.mime(
+  edit self,
+  seen: Walk,
+  panel: Int,
+  gesture: Gesture,
+  meaning: Meaning?,
+) -> Bool {
   spec was = (old self).walk(seen.story)
   claim @walk(seen.story).conversation
-    == if was == seen and was.place == :window {
+    == if was == seen and was.accepts(gesture, meaning) {
       was.conversation.after_miming(panel, gesture)
     } else {
       was.conversation
     }
 
   claim @walk(seen.story).place == was.place
-  claim result == (@walk(seen.story).conversation.gestures != was.conversation.gestures)
+  claim result
+    == (@walk(seen.story).conversation.gestures != was.conversation.gestures
+      or @walk(seen.story).meant() != was.meant())
   claim differs_only_in(seen.story, old self, self)
 
   // No gesture is replaced unless the player saw it there.
@@ -71,7 +80,7 @@ pub fn Logbook.mime(edit self, seen: Walk, panel: Int, gesture: Gesture) -> Bool
 
   var changed = @walk(seen.story)
   if changed != seen { return false }
-  has_changed = changed.mime(panel, gesture)
+  has_changed = changed.mime(panel, gesture, meaning: meaning)
   @record(changed)
   has_changed
 }

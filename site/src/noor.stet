@@ -113,6 +113,10 @@ pub fn meanings_of(gesture: Gesture) -> List<Meaning> {
   Meaning.all.filter(meaning => can_mean(gesture, meaning))
 }
 
+pub fn gestures_for(meaning: Meaning) -> List<Gesture> {
+  Gesture.all.filter(gesture => can_mean(gesture, meaning))
+}
+
 // What she thinks the topic is as a panel begins: that of the last thing she understood, or else
 // whatever was on her mind when you knocked.
 pub fn topic_before(panel: Int, opening: Topic, understood: [Meaning]) -> Topic {

@@ -5,6 +5,7 @@ import ./comic { Rethink }
 import ./game
 import ./gestures { Gesture }
 import ./logbook { Logbook }
+import ./meanings { Meaning }
 import ./stories { Story }
 import ./walk { Place }
 
@@ -29,12 +30,13 @@ pub live last_story = @saved_story.value
 pub fn remember(story: Story) { @saved_story.set(story) }
 
 // Returns what she made of it, if it was a correction that has later panels.
-pub fn mime(story: Story, panel: Int, gesture: Gesture) -> Rethink? {
+pub fn mime(story: Story, panel: Int, gesture: Gesture, meaning: Meaning?) -> Rethink? {
   // Noor is shown the gesture that the player picked, and never one that suits the line better.
   proved require story == game.story and game.choosing == panel and game.rehearsing == gesture
+  proved require game.intending == meaning
 
   seen = @logbook.walk(story)
-  has_changed = @saved.change(newest => newest.mime(seen, panel, gesture))
+  has_changed = @saved.change(newest => newest.mime(seen, panel, gesture, meaning))
   has_later_panels = panel < seen.conversation.gestures.size - 1
   if not (has_changed and has_later_panels) { return none }
   comic.rethink(panel, seen.conversation, @logbook.walk(story).conversation)

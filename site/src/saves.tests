@@ -69,29 +69,33 @@ test "damage to Monday's save doesn't lose Tuesday" {
   tab.store(:unsent, "logbook", damaged)
   tab.reload()
   expect gestures_in_strip(tab) == ["Cradle", "Circle"] and marks_on_stage(tab) == [:picked_tomato]
-  expect tab.texts(css(".walk small")) == ["Monday · new", "Tuesday · 2 of 12", "Thursday · new"]
+  expect tab.texts(css(".walk small"))
+    == ["Monday · new", "Tuesday · 2 of 12", "Thursday · new", "Someday · new"]
 
   // The next save leaves the damaged spacewalk out, and the text that had it is set aside.
   play(tab, [:wrist])
   expect tab.stored(:unsent, "logbook.replaced") == damaged
 }
 
-test "any damage to any spacewalk's save leaves the other two as they were" {
+test "any damage to any spacewalk's save leaves the others as they were" {
+  set_time_limit(120s)
   story = each(Story.all)
   var texts = List<Text>()
   for begun in Story.all {
     var walk = Walk(begun)
-    expect walk.mime(0, :twist) and walk.mime(1, :palm) and not walk.conversation.done.is_empty()
+    expect walk.mime(0, :twist, meaning: :soup) and walk.mime(1, :palm, meaning: :and_you)
+    expect not walk.conversation.done.is_empty()
     texts.push(json.encode(walk))
   }
 
   sound = copy texts[Int(story)]
+  opening = `"conversation":{"opening":`
   tab = open_tab("/")
   for (part, damage) in [
     (sound, "null"),
     (sound, "\{}"),
     (`"story":"`, `"story":"sunday_`),
-    (json.quote(story.script.opening.name), `"us"`),
+    ("{opening}{json.quote(Walk(story).errand().opening.name)}", "{opening}\"us\""),
     (`"twist"`, `"wink"`),
     (`"twist"`, List.filled(12, `"twist"`).join(",")),
     (`"deed":"`, `"deed":"un`),

@@ -1,4 +1,4 @@
-// What you're trying to say on each of three spacewalks.
+// What you're trying to say on each spacewalk.
 import json { Json }
 import ./conversation { panel_count }
 import ./errands { Errand, Matter, Repair }
@@ -6,10 +6,11 @@ import ./gestures { Gesture }
 import ./meanings { Meaning, Topic }
 import ./noor
 
-pub table Story | day: Str   | title: Str | script: Script {
-  drip          | "Monday"   | "The Drip" | :drip
-  gerald        | "Tuesday"  | "Gerald"   | :gerald
-  dead_air      | "Thursday" | "Dead Air" | :dead_air
+pub table Story | day: Str   | title: Str   | script: Script? {
+  drip          | "Monday"   | "The Drip"   | :drip
+  gerald        | "Tuesday"  | "Gerald"     | :gerald
+  dead_air      | "Thursday" | "Dead Air"   | :dead_air
+  off_script    | "Someday"  | "Off Script" | none
 }
 
 pub Story is Json
@@ -102,7 +103,12 @@ claim every script: Script {
   }
 }
 
-pub table prologue(script: Script) -> Str {
+pub fn prologue(story: Story, opening: Topic) -> Text {
+  if story.script is some(script) { return scripted_prologue(script) }
+  "The radio is dead, and this time nobody has written your lines. You knock. Noor is thinking about {opening.phrase}."
+}
+
+table scripted_prologue(script: Script) -> Str {
   :drip     => "The radio is dead, and you have two things to tell Noor: a small one about a valve, and a large one about your life. You knock. She drifts over, thinking about supper."
   :gerald   => "The radio is still dead, the tomato plant looks ill, and you haven't told her why you're leaving. You knock. Noor has had one eye on that valve all night."
   :dead_air => "It's your last spacewalk, and the last hour with nobody listening. You knock. Noor is brooding about your going home."

@@ -5,7 +5,9 @@ import ./deeds { Deed }
 import ./errands { Errand }
 import ./gestures { Gesture }
 import ./meanings { Meaning }
-import ./stories { Story }
+import ./noor
+import ./own_words { OwnWords }
+import ./stories { Script, Story }
 import ./transcripts { Transcripts }
 
 // You guess at the hatch, and take the guess inside. It's a panel, or none for "we never parted".
@@ -15,8 +17,16 @@ pub type Walk {
   pub readonly story: Story,
   pub readonly conversation: Conversation,
   pub readonly place: Place = :window,
+  pub readonly own_words: OwnWords? = none,
 }
-  claim @conversation.opening == @story.script.opening
+  // You have either a script or your own words.
+  claim (@story.script is none) == (@own_words is not none)
+  claim if @story.script is some(script) { @conversation.opening == script.opening }
+  claim if @own_words is some(words) {
+    @conversation.opening == words.errand.opening
+      and words.meant.size == @conversation.gestures.size
+      and every i, gesture in @conversation.gestures { noor.can_mean(gesture, words.meant[i]) }
+  }
   // You can't leave the window, and learn her side, until you've mimed every panel.
   claim @place == :window or @conversation.is_complete()
   claim every method { @story == old @story }
@@ -29,37 +39,76 @@ pub type Walk {
 
 pub Walk is Json
 
+const first_errand = Errand { repair: :valve, matter: :home, opening: :supper }
+
 pub fn Walk.new(story: Story) -> Walk {
   claim result.story == story and result.place == :window
-  claim result.conversation == Conversation(story.script.opening)
+  claim result.conversation == Conversation(result.errand().opening)
 
-  Walk { story, conversation: Conversation(story.script.opening) }
+  if story.script is some(script) {
+    return Walk { story, conversation: Conversation(script.opening) }
+  }
+
+  Walk {
+    story,
+    conversation: Conversation(first_errand.opening),
+    own_words: OwnWords(first_errand),
+  }
 }
 
-pub fn Walk.errand(self) -> Errand { @story.script.errand() }
+pub fn Walk.errand(self) -> Errand {
+  if @own_words is some(words) { words.errand } else { @script().errand() }
+}
+
+fn Walk.script(self) -> Script { @story.script else panic("this spacewalk has no script") }
 
 // What you mean in each panel that's been mimed.
 pub fn Walk.meant(self) -> List<Meaning> {
-  claim result == @story.script.lines()[..@conversation.gestures.size]
+  claim result.size == @conversation.gestures.size
+  claim if @story.script is some(script) { result == script.lines()[..result.size] }
+  claim if @own_words is some(words) { result == words.meant }
 
-  @story.script.lines()[..@conversation.gestures.size]
+  if @own_words is some(words) { return words.meant }
+  @script().lines()[..@conversation.gestures.size]
 }
 
 pub fn Walk.transcripts(self) -> Transcripts { Transcripts(@meant(), @conversation) }
 
-pub fn Walk.has_asked_for(self, deed: Deed) -> Bool { @meant().has(deed.cause) }
+pub fn Walk.corrections(self) -> Int { @conversation.corrections + (@own_words?.rewordings else 0) }
+
+pub fn Walk.has_asked_for(self, deed: Deed) -> Bool {
+  if @own_words is some(words) { words.has_meant(deed.cause) } else { @meant().has(deed.cause) }
+}
+
+// A script says what you mean. With none, you have to pick one of the gesture's own meanings.
+pub fn Walk.accepts(self, gesture: Gesture, meaning: Meaning?) -> Bool {
+  claim result
+    == (@place == :window
+      and (@story.script is not none
+        or (meaning is some(picked) and noor.can_mean(gesture, picked))))
+
+  has_meaning = meaning is some(picked) and noor.can_mean(gesture, picked)
+  @place == :window and (@own_words is none or has_meaning)
+}
 
 // Returns false if nothing changed.
-pub fn Walk.mime(edit self, panel: Int, gesture: Gesture) -> Bool {
+pub fn Walk.mime(edit self, panel: Int, gesture: Gesture, meaning: Meaning? = none) -> Bool {
   spec before = old @conversation
+  spec is_accepted = (old self).accepts(gesture, meaning)
 
   // A walk knows what you meant, but Noor gets just the gesture that you made, in that panel.
-  claim @conversation
-    == if @place == :window { before.after_miming(panel, gesture) } else { before }
-  claim @place == old @place
-  claim result == (@conversation.gestures != before.gestures)
+  claim @conversation == if is_accepted { before.after_miming(panel, gesture) } else { before }
+  claim @place == old @place and @errand() == (old self).errand()
+  claim result == (@conversation.gestures != before.gestures or @meant() != (old self).meant())
 
-  @place == :window and @conversation.mime(panel, gesture)
+  if not @accepts(gesture, meaning) { return false }
+  has_mimed = @conversation.mime(panel, gesture)
+  if meaning is some(picked) and edit @own_words is some(words) {
+    if not has_mimed { return words.reword(panel, picked) }
+    words.mean(panel, picked)
+  }
+
+  has_mimed
 }
 
 pub fn Walk.go(edit self, place: Place) {

@@ -23,3 +23,25 @@ test "you can't leave the window early, or mime from anywhere else" {
   expect walk.place == place and not walk.mime(0, :circle)
   expect walk.conversation.gestures == solution(:drip)
 }
+
+test "off script, a gesture needs one of its own meanings" {
+  var walk = Walk(:off_script)
+  expect not walk.mime(0, :twist) and not walk.mime(0, :twist, meaning: :love_you)
+  expect not walk.mime(1, :twist, meaning: :soup) and walk == Walk(:off_script)
+  expect walk.mime(0, :twist, meaning: :door_key) and walk.meant() == [:door_key]
+  expect walk.conversation.understood() == [:soup]
+}
+
+test "a new gesture, a new meaning or both is one correction, and neither is none" {
+  (gesture, meaning, corrections) = each(
+    (Gesture.circle, Meaning.soup, 1),
+    (Gesture.twist, Meaning.turn_it, 1),
+    (Gesture.point, Meaning.that_valve, 1),
+    (Gesture.twist, Meaning.soup, 0),
+  )
+  var walk = Walk(:off_script)
+  expect walk.mime(0, :twist, meaning: :soup)
+  expect walk.mime(0, gesture, meaning: meaning) == (corrections == 1)
+  expect walk.corrections() == corrections and walk.meant() == [meaning]
+  expect walk.conversation.gestures == [gesture] and walk.conversation.has_done(:heated_soup)
+}

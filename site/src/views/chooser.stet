@@ -7,32 +7,41 @@ import ../meanings { Meaning }
 import ../noor { can_mean, meanings_of }
 
 pub view Chooser(panel: Int) {
-  beat = game.story.script.beats()[panel]
+  beat = game.story.script.map(script => script.beats()[panel])
   is_correction = game.revisiting is not none
 
   <form class="chooser" on.submit={game.mime()}>
-    <header>
+    <header class.scripted={beat is not none}>
       <p class="eyebrow">
         if is_correction {
           "Back at panel {panel + 1}"
+        } else if game.is_off_script {
+          "Panel {panel + 1} of up to {panel_count}"
         } else {
           "Panel {panel + 1} of {panel_count}"
         }
       </p>
-      <p class="lead-in">{beat.lead_in}</p>
-      <h2><small>"You want to say"</small> " " <span id="line">"“{beat.meaning.words}”"</span></h2>
+      if beat is some(line) {
+        <p class="lead-in">{line.lead_in}</p>
+        <h2>
+          <small>"You want to say"</small> " " <span id="line">"“{line.meaning.words}”"</span>
+        </h2>
+      }
     </header>
     <div class="gestures" role="radiogroup" aria-label="How will you mime it?">
       for gesture in Gesture.all {
-        <Tile gesture={gesture} is_hinted={game.is_hint_shown and can_mean(gesture, beat.meaning)}/>
+        <Tile
+          gesture={gesture}
+          is_hinted={game.is_hint_shown and beat is some(line) and can_mean(gesture, line.meaning)}
+        />
       }
     </div>
     <div class="decide" class.has-pick={game.picked is not none}>
       <div class="senses" aria-live="polite">
-        if game.picked is some(gesture) {
-          <Senses gesture={gesture} intended={beat.meaning}/>
-        } else {
-          <p>
+        match (game.picked, beat) {
+          (some(gesture), some(line)) => <Senses gesture={gesture} intended={line.meaning}/>
+          (some(gesture), none) => <Meanings gesture={gesture}/>
+          (none, _) => <p>
             "Pick a gesture to try it out. Each has several meanings, and Noor takes the one that fits what she thinks you're talking about."
           </p>
         }
@@ -44,13 +53,15 @@ pub view Chooser(panel: Int) {
 
 view Buttons(is_correction: Bool) {
   <footer>
-    <button type="button" class="ghost" on.click={game.show_hint()}>
-      "Which could mean this?"
-    </button>
+    if not game.is_off_script {
+      <button type="button" class="ghost" on.click={game.show_hint()}>
+        "Which could mean this?"
+      </button>
+    }
     if is_correction {
       <button type="button" on.click={game.carry_on()}>"Leave it"</button>
     }
-    <button class="primary" disabled={game.rehearsing is none}>
+    <button class="primary" disabled={not game.is_ready}>
       if is_correction { "Correct it" } else { "Mime it" }
     </button>
   </footer>
@@ -87,4 +98,23 @@ view Senses(gesture: Gesture, intended: Meaning) {
       <li class.intended={meaning == intended}>{meaning.gloss}</li>
     }
   </ul>
+}
+
+// With no script, you say which you mean. That makes no difference to which she'll take.
+view Meanings(gesture: Gesture) {
+  <p id="meaning-question">"What do you mean by " <b>{gesture.label}</b> "?"</p>
+  <div class="meanings" role="radiogroup" aria-labelledby="meaning-question">
+    for meaning in meanings_of(gesture) {
+      <label class="meaning">
+        <input
+          type="radio"
+          name="meaning"
+          aria-label="{meaning.gloss} ({meaning.topic.label})"
+          checked={game.picked_meaning == meaning}
+          on.change={game.intend(meaning)}
+        />
+        <small>{meaning.topic.label}</small> " " <span>{meaning.gloss}</span>
+      </label>
+    }
+  </div>
 }

@@ -79,7 +79,7 @@ view Score(both: Transcripts) {
     </div>
     <div><dt>"The other thing"</dt><dd>"{matter.understood} of {matter.total} lines"</dd></div>
     <div><dt>"In agreement"</dt><dd>"{all.understood} of {all.total} panels"</dd></div>
-    <div><dt>"Corrections"</dt><dd>"{game.conversation.corrections}"</dd></div>
+    <div><dt>"Corrections"</dt><dd>"{game.walk.corrections()}"</dd></div>
   </dl>
 }
 

@@ -8,7 +8,12 @@ pub view AllMimed() {
     <p class="eyebrow">"All twelve panels"</p>
     <h2>"That went well. Probably."</h2>
     <p>
-      "You've said everything that you came to say, and she has answered all of it. Whether it was the same conversation is another matter."
+      if game.is_off_script {
+        "That's all that you have air for, and she has answered all of it. "
+      } else {
+        "You've said everything that you came to say, and she has answered all of it. "
+      }
+      "Whether it was the same conversation is another matter."
     </p>
     <p>
       "You can still go back to any panel and correct it. Or go inside, and find out what she thinks you said."

@@ -58,7 +58,7 @@ fn current_shot() -> Shot {
 
   panel = game.staged else return Shot {
     above: "{game.story.day}, four hundred kilometers up.",
-    below: prologue(game.story.script),
+    below: prologue(game.story, game.errand.opening),
   }
 
   Shot {
