@@ -1,11 +1,12 @@
 // What there is to say about a conversation, once the two of you can compare notes.
 import ./conversation { Conversation }
-import ./errands { Matter }
+import ./errands { Errand, Matter }
 import ./gestures { Gesture }
 import ./meanings { Meaning, Topic }
 import ./noor
+import ./steering
 import ./stories { Outcome, Script }
-import ./transcripts { Transcripts }
+import ./transcripts { Tally, Transcripts }
 
 // The first line on the personal matter is the news itself. If she got that in any panel, then at
 // least part of the matter has reached her.
@@ -20,6 +21,30 @@ pub fn outcome(matter: Matter, both: Transcripts) -> Outcome {
   news = both.yours.first_where(line => line.meaning.topic == matter.topic) else return :missed
   if tally.understood == tally.total { return :wholly }
   if both.hers.any(line => line.meaning == news.meaning) { :partly } else { :missed }
+}
+
+// Off script, a line may be said often or never, so each of the matter's three counts once.
+pub fn errand_tally(matter: Matter, both: Transcripts) -> Tally {
+  claim result.total == 3 and result.understood == matter.lines.count(line => both.is_across(line))
+
+  Tally { understood: matter.lines.count(line => both.is_across(line)), total: matter.lines.size }
+}
+
+pub fn errand_outcome(matter: Matter, both: Transcripts) -> Outcome {
+  claim (result == :wholly) == every line in matter.lines { both.is_across(line) }
+  claim (result == :missed) == every line in both.hers { line.meaning != matter.lines[0] }
+
+  if matter.lines.all(line => both.is_across(line)) { return :wholly }
+  if both.hers.any(line => line.meaning == matter.lines[0]) { :partly } else { :missed }
+}
+
+pub fn errand_verdict(errand: Errand, both: Transcripts) -> Text {
+  panels = both.yours.size.with_noun("panel", "panels")
+  if errand.is_done_in(both) {
+    "The errand is done in {panels}. Par is {errand.par()}."
+  } else {
+    "The errand isn't done after {panels}. Par is {errand.par()}."
+  }
 }
 
 // Judges the player's guess at the parting, where none is a guess that there wasn't one.
@@ -67,6 +92,28 @@ pub fn remedies(panel: Size, opening: Topic, both: Transcripts) -> List<Gesture>
 
   topic = her_topic(panel, opening, both)
   Gesture.all.filter(gesture => noor.reading(gesture, topic) == both.yours[panel].meaning)
+}
+
+// A shortest run of gestures that would have got that panel's line across, from her topic there.
+pub fn detour(panel: Size, opening: Topic, both: Transcripts) -> List<Gesture> {
+  require panel < both.yours.size
+  spec topic = her_topic(panel, opening, both)
+  spec line = both.yours[panel].meaning
+  claim noor.understand(topic, result).has(line)
+  claim every other: List<Gesture> {
+    if noor.understand(topic, other).has(line) { other.size >= result.size }
+  }
+
+  steering.shortest_run(her_topic(panel, opening, both), [both.yours[panel].meaning])
+    else panic("any line can be reached from any topic")
+}
+
+pub fn what_would_have_worked(panel: Size, opening: Topic, both: Transcripts) -> Text {
+  singles = remedies(panel, opening, both).map(gesture => gesture.label)
+  if not singles.is_empty() { return "{singles.join(" or ")}." }
+  run = detour(panel, opening, both).map(gesture => gesture.label)
+  last = run.size - 1
+  "{run[..last].join(", ")} and then {run[last]}."
 }
 
 // The ending of a script always has a gesture to suggest for the parting.

@@ -49,3 +49,22 @@ test "there's always a remedy for the parting, and following them ends in agreem
 
   expect conversation.has_done(script.repair.deed)
 }
+
+test "a line counts once, and only if she understood it in a panel where you meant it" {
+  // She understands "flying home" in the first panel, and you mean it in the last.
+  apart = Transcripts([:soup, :tend_gerald, :going_home], mimed(:valve, [:circle, :flutter, :soar]))
+  expect errand_tally(:home, apart).understood == 0 and errand_outcome(:home, apart) == :partly
+
+  twice = Transcripts([:on_friday, :on_friday, :sorry], mimed(:home, [:wrist, :wrist, :heart]))
+  expect errand_tally(:home, twice) == Tally { understood: 1, total: 3 }
+  expect errand_outcome(:home, twice) == :missed
+}
+
+test "what would have worked is each single gesture, or else a shortest run" {
+  (opening, line, advice) = each(
+    (Topic.home, Meaning.going_home, "Circle or Soar."),
+    (Topic.valve, Meaning.on_friday, "Circle and then Tap wrist."),
+    (Topic.supper, Meaning.loose_bulb, "Point, Cradle and then Twist."),
+  )
+  expect what_would_have_worked(0, opening, Transcripts([line], mimed(opening, [:thumb]))) == advice
+}

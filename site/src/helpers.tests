@@ -1,5 +1,5 @@
 // What the tests of several modules share.
-import test_tabs { BrowserTab, css, role }
+import test_tabs { BrowserTab, css, open_tab, role }
 import ./conversation { Conversation }
 import ./deeds { Deed }
 import ./gestures { Gesture }
@@ -39,6 +39,12 @@ pub fn play(tab: BrowserTab, gestures: [Gesture]) {
 
 // A panel off script: a gesture, and what you mean by it.
 pub type Said = (Gesture, Meaning)
+
+pub fn open_off_script() -> BrowserTab {
+  tab = open_tab("/")
+  open_story(tab, "Off Script")
+  tab
+}
 
 pub fn pick_meaning(tab: BrowserTab, meaning: Meaning) {
   tab.click(role(:radio, "{meaning.gloss} ({meaning.topic.label})"))

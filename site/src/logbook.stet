@@ -90,8 +90,7 @@ pub fn Logbook.go(edit self, seen: Walk, place: Place) -> Bool {
   spec was = (old self).walk(seen.story)
   claim result == (was == seen)
   claim @walk(seen.story).conversation == was.conversation
-  claim @walk(seen.story).place
-    == if result and was.conversation.is_complete() { place } else { was.place }
+  claim @walk(seen.story).place == if result and was.can_leave() { place } else { was.place }
   claim differs_only_in(seen.story, old self, self)
 
   var changed = @walk(seen.story)

@@ -53,6 +53,17 @@ pub fn Transcripts.parting(self) -> Size? {
   none
 }
 
+// A line is across if, in some panel, you meant it and she understood it.
+pub fn Transcripts.is_across(self, line: Meaning) -> Bool {
+  claim result == any i in 0..@yours.size { @yours[i].meaning == line and @hers[i].meaning == line }
+
+  for panel, yours in @yours {
+    if yours.meaning == line and @agree_at(panel) { return true }
+  }
+
+  false
+}
+
 // How many of your lines got through, out of how many.
 pub data Tally { understood: Int = 0, total: Int = 0 }
 

@@ -27,8 +27,8 @@ pub type Walk {
       and words.meant.size == @conversation.gestures.size
       and every i, gesture in @conversation.gestures { noor.can_mean(gesture, words.meant[i]) }
   }
-  // You can't leave the window, and learn her side, until you've mimed every panel.
-  claim @place == :window or @conversation.is_complete()
+  // You can't leave the window, and learn her side, until you've mimed enough.
+  claim @place == :window or is_long_enough(@story, @conversation)
   claim every method { @story == old @story }
   // Nothing but a gesture gets through the glass.
   claim every method except [mime] { @conversation == old @conversation }
@@ -38,6 +38,14 @@ pub type Walk {
   }
 
 pub Walk is Json
+
+fn is_long_enough(story: Story, conversation: Conversation) -> Bool {
+  if story.script is none {
+    not conversation.gestures.is_empty()
+  } else {
+    conversation.is_complete()
+  }
+}
 
 const first_errand = Errand { repair: :valve, matter: :home, opening: :supper }
 
@@ -111,8 +119,14 @@ pub fn Walk.mime(edit self, panel: Int, gesture: Gesture, meaning: Meaning? = no
   has_mimed
 }
 
-pub fn Walk.go(edit self, place: Place) {
-  claim @place == if @conversation.is_complete() { place } else { :window }
+pub fn Walk.can_leave(self) -> Bool {
+  claim result == (@conversation.gestures.size >= if @story == :off_script { 1 } else { 12 })
 
-  if @conversation.is_complete() { @place = place }
+  is_long_enough(@story, @conversation)
+}
+
+pub fn Walk.go(edit self, place: Place) {
+  claim @place == if (old self).can_leave() { place } else { :window }
+
+  if @can_leave() { @place = place }
 }

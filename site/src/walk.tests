@@ -45,3 +45,17 @@ test "a new gesture, a new meaning or both is one correction, and neither is non
   expect walk.corrections() == corrections and walk.meant() == [meaning]
   expect walk.conversation.gestures == [gesture] and walk.conversation.has_done(:heated_soup)
 }
+
+test "off script, you can leave after any panel, and come back for more" {
+  var walk = Walk(:off_script)
+  walk.go(:hatch)
+  expect walk.place == :window
+  for panel in 0..12 {
+    expect walk.mime(panel, :thumb, meaning: :delicious)
+    walk.go(:inside(none))
+    expect walk.place == :inside(none) and not walk.mime(0, :thumb, meaning: :louder)
+    walk.go(:window)
+  }
+
+  expect not walk.mime(12, :thumb, meaning: :delicious)
+}

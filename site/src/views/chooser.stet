@@ -57,6 +57,8 @@ view Buttons(is_correction: Bool) {
       <button type="button" class="ghost" on.click={game.show_hint()}>
         "Which could mean this?"
       </button>
+    } else if game.walk.can_leave() and not is_correction {
+      <button type="button" class="leave" on.click={game.go(:hatch)}>"Go to the hatch"</button>
     }
     if is_correction {
       <button type="button" on.click={game.carry_on()}>"Leave it"</button>

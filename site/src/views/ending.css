@@ -11,6 +11,8 @@ h2 { outline: none; font: 600 2.2rem/1.1 var(--serif); letter-spacing: 0 }
 .score > div { display: block }
 dt { color: var(--mist); font-size: 0.8rem }
 dd { font: 600 1.2rem var(--serif) }
+.result { display: grid; gap: 0.15rem; padding-top: 0.6rem; border-top: 1px solid var(--rule); color: var(--mist); font-size: 0.9rem }
+.errand-verdict { color: var(--paper); font: 600 1.2rem var(--serif) }
 
 .printout { display: grid; grid-template-columns: 1fr 1fr; gap: 1.75rem 1.5rem; padding: 1.75rem 2rem; border-radius: 6px; background: var(--paper); color: var(--ink); font: 1.1rem/1.35 var(--serif) }
 h3 { margin-bottom: 0.4rem; color: inherit; font: 700 1.3rem var(--serif); letter-spacing: 0 }
@@ -19,11 +21,11 @@ h3 { margin-bottom: 0.4rem; color: inherit; font: 700 1.3rem var(--serif); lette
 .chart span { color: var(--voice) }
 
 .transcripts { display: grid; grid-column: 1 / -1; grid-template-columns: subgrid }
-.transcripts section { display: grid; grid-row: span 13; grid-template-rows: subgrid; min-width: 0 }
+.transcripts section { display: grid; grid-row: span calc(var(--lines) + 1); grid-template-rows: subgrid; min-width: 0 }
 .transcripts h3 { margin: 0; padding-bottom: 0.3rem; border-bottom: 4px solid var(--voice) }
 .yours { --voice: var(--your-ink); --wash: #ffdfc2 }
 .hers { --voice: var(--her-ink); --wash: #c9ebdf }
-ol { display: grid; grid-row: span 12; grid-template-rows: subgrid; padding: 0; list-style: none }
+ol { display: grid; grid-row: span var(--lines); grid-template-rows: subgrid; padding: 0; list-style: none }
 ol li { display: flex; gap: 0.9rem; align-items: center; margin: 0; padding: 0.4rem 0.5rem; border-bottom: 1px solid #e3d7b8 }
 li.apart { background: var(--wash) }
 li.apart .words { font-weight: 700 }
@@ -61,13 +63,13 @@ footer .primary { font-weight: 700 }
 }
 
 @media print {
-  .ending, .ending :is(.verdict, .epilogue, .eyebrow, dt) { color: var(--ink) }
+  .ending, .ending :is(.verdict, .epilogue, .eyebrow, dt, .result, .errand-verdict) { color: var(--ink) }
   .ending { display: block; print-color-adjust: exact }
   .printout { display: block; margin-top: 1rem; padding: 0; background: none; font-size: 0.9rem }
   .printout > * + * { margin-top: 1.25rem }
 
   /* Subgrids slip and overlap where a sheet ends, so on paper all the lines are in one plain grid. */
-  .transcripts { grid-auto-flow: column; grid-template: repeat(13, auto) / repeat(2, minmax(0, 1fr)); column-gap: 1.5rem }
+  .transcripts { grid-auto-flow: column; grid-template: auto repeat(var(--lines), auto) / repeat(2, minmax(0, 1fr)); column-gap: 1.5rem }
   .transcripts section, ol { display: contents }
   .transcripts h3 { break-after: avoid }
   ol li, .chart, .note { break-inside: avoid }

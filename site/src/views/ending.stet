@@ -10,7 +10,12 @@ import ./threads { Threads }
 
 pub view Ending(guess: Size?) {
   live both = game.walk.transcripts()
-  live outcome = debrief.outcome(game.errand.matter, @both)
+  live outcome = if game.is_off_script {
+    debrief.errand_outcome(game.errand.matter, @both)
+  } else {
+    debrief.outcome(game.errand.matter, @both)
+  }
+
   parting = @both.parting()
 
   <article class="ending">
@@ -28,6 +33,7 @@ pub view Ending(guess: Size?) {
         <p class="verdict">{debrief.verdict(guess, parting)}</p>
         <p class="epilogue">{epilogue(game.errand.matter, @outcome)}</p>
         <Score both={@both}/>
+        if game.is_off_script { <ErrandResult both={@both}/> }
       </div>
     </header>
     <div class="printout">
@@ -41,7 +47,7 @@ pub view Ending(guess: Size?) {
         </h3>
         <Threads both={@both}/>
       </section>
-      <div class="transcripts">
+      <div class="transcripts" style.--lines="{@both.yours.size}">
         <Transcript both={@both} is_hers={false}/>
         <Transcript both={@both} is_hers={true}/>
       </div>
@@ -50,12 +56,13 @@ pub view Ending(guess: Size?) {
     </div>
     <footer>
       <button class="ghost" on.click={Window.print()}>"Print both versions"</button>
+      if parting is none or game.is_off_script {
+        <button on.click={game.go(:window)}>"Back to the window"</button>
+      }
       if parting is some(panel) {
         <button class="primary" on.click={game.return_to(panel)}>
           "Go back out to panel {panel + 1}"
         </button>
-      } else {
-        <button on.click={game.go(:window)}>"Back to the window"</button>
       }
       if game.story.next() is some(next) {
         <button class.primary={parting is none} on.click={game.move_on_to(next)}>
@@ -67,7 +74,12 @@ pub view Ending(guess: Size?) {
 }
 
 view Score(both: Transcripts) {
-  matter = both.tally(topic: game.errand.matter.topic)
+  matter = if game.is_off_script {
+    debrief.errand_tally(game.errand.matter, both)
+  } else {
+    both.tally(topic: game.errand.matter.topic)
+  }
+
   all = both.tally()
 
   <dl class="score">
@@ -78,9 +90,22 @@ view Score(both: Transcripts) {
       </dd>
     </div>
     <div><dt>"The other thing"</dt><dd>"{matter.understood} of {matter.total} lines"</dd></div>
-    <div><dt>"In agreement"</dt><dd>"{all.understood} of {all.total} panels"</dd></div>
+    <div>
+      <dt>"In agreement"</dt><dd>"{all.understood} of {all.total.with_noun("panel", "panels")}"</dd>
+    </div>
     <div><dt>"Corrections"</dt><dd>"{game.walk.corrections()}"</dd></div>
   </dl>
+}
+
+view ErrandResult(both: Transcripts) {
+  missing = game.errand.lines().filter(line => not both.is_across(line))
+
+  <div class="result">
+    <p class="errand-verdict">{debrief.errand_verdict(game.errand, both)}</p>
+    if not missing.is_empty() {
+      <p class="missing">"Not across: {missing.map(line => "“{line.gloss}”").join(", ")}"</p>
+    }
+  </div>
 }
 
 // Each is a list that reads by itself. A subgrid keeps the two level, line for line.
@@ -118,14 +143,12 @@ view Mimed(panel: Int, line: Line) {
 }
 
 view Parting(panel: Size, both: Transcripts) {
-  remedies = debrief.remedies(panel, game.errand.opening, both).map(gesture => gesture.label)
-
   <section class="note why">
     <h3>"What happened in panel {panel + 1}"</h3>
     <p>{debrief.explanation(panel, game.errand.opening, both)}</p>
     <details>
       <summary>"What would have worked?"</summary>
-      <p>"{remedies.join(" or ")}."</p>
+      <p>{debrief.what_would_have_worked(panel, game.errand.opening, both)}</p>
     </details>
   </section>
 }

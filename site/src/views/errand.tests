@@ -1,16 +1,10 @@
-import test_tabs { BrowserTab, css, open_tab, role }
+import test_tabs { css, role }
 import ../helpers {
-  gestures_in_strip, marks_on_stage, open_story, pick_meaning, resay, say, valve_and_home,
+  gestures_in_strip, marks_on_stage, open_off_script, pick_meaning, resay, say, valve_and_home,
   valve_and_soar,
 }
 
 with test_tabs
-
-fn open_off_script() -> BrowserTab {
-  tab = open_tab("/")
-  open_story(tab, "Off Script")
-  tab
-}
 
 test "a panel needs a gesture, and then one of its meanings" {
   tab = open_off_script()

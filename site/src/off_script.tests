@@ -1,0 +1,63 @@
+// The cases in the ticket for Off Script, played on the page.
+import test_tabs { BrowserTab, css }
+import ./helpers { finish, open_off_script, resay, say, valve_and_home, valve_and_soar }
+
+with test_tabs
+
+fn go_inside(tab: BrowserTab) { finish(tab, []) }
+fn score(tab: BrowserTab) -> List<Text> { tab.texts(css(".score dd")) }
+
+fn expect_parting(tab: BrowserTab, panel: Int, advice: Str) {
+  expect tab.texts(css("#heading")) == ["You parted ways at panel {panel}."]
+  tab.click("What would have worked?")
+  expect tab.texts(css(".why details p")) == [Text(advice)]
+}
+
+test "the valve and going home is done in par, then missed, and then reworded" {
+  set_time_limit(120s)
+  tab = open_off_script()
+  say(tab, valve_and_home)
+  go_inside(tab)
+  expect tab.texts(css("#heading")) == ["It was the same conversation."]
+  expect score(tab) == ["Done", "3 of 3 lines", "6 of 6 panels", "0"]
+  expect tab.is_visible("The errand is done in 6 panels. Par is 6.")
+    and tab.count(css(".missing")) == 0
+  expect tab.has_text(css(".epilogue"), "“Friday,” she says.")
+  expect tab.texts(css(".aftermath li"))
+    == ["She cranks the red valve shut, and tags it.", "She rings Friday on the calendar, in ink."]
+
+  tab.click("Start over")
+  tab.click("Forget it all")
+  say(tab, valve_and_soar)
+  go_inside(tab)
+  understood = tab.texts(css(".hers .words"))
+  expect understood[3..] == [
+    "“Now it's all spraying off into space.”",
+    "“We have about five minutes left.”",
+    "“Stay there. Don't come out after me.”",
+  ]
+  expect_parting(tab, 4, "Circle.")
+  expect score(tab) == ["Done", "0 of 3 lines", "3 of 6 panels", "0"]
+  expect tab.is_visible("The errand isn't done after 6 panels. Par is 6.")
+  expect tab.is_visible("Not across: “flying home”, “on Friday”, “I'll miss you”")
+  expect tab.has_text(css(".epilogue"), "it's about something else")
+  tab.reload()
+
+  tab.click("Back to the window")
+  resay(tab, 4, :soar, :spraying)
+  go_inside(tab)
+  expect tab.texts(css(".hers .words")) == understood
+  expect_parting(tab, 5, "Circle and then Tap wrist.")
+  expect score(tab) == ["Done", "0 of 3 lines", "4 of 6 panels", "1"]
+}
+
+test "the hatch is offered from the first panel on, and you can come back for more" {
+  tab = open_off_script()
+  expect not tab.is_visible("Go to the hatch")
+  say(tab, valve_and_home[..1])
+  go_inside(tab)
+  expect score(tab) == ["Not done", "0 of 3 lines", "1 of 1 panel", "0"]
+  expect tab.is_visible("The errand isn't done after 1 panel. Par is 6.")
+  tab.click("Back to the window")
+  expect tab.is_visible("Panel 2 of up to 12")
+}
