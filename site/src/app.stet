@@ -6,7 +6,7 @@ import ./logbook { Logbook }
 import ./saves
 import ./views/chooser { Chooser }
 import ./views/ending { Ending }
-import ./views/errand { ErrandLines }
+import ./views/errand { ErrandLines, ErrandPicker }
 import ./views/hatch { AllMimed, Hatch }
 import ./views/masthead { Masthead }
 import ./views/stage { Stage }
@@ -26,7 +26,14 @@ claim before Logbook.mime(_, seen, panel, gesture, meaning) {
 }
 
 // No handler goes around saves.stet, to write to storage or to show Noor a gesture.
-claim never uses Storage.set except [saves.mime, saves.go, saves.start_over, saves.remember]
+claim never uses Storage.set except [
+  saves.mime,
+  saves.go,
+  saves.choose,
+  saves.start_over,
+  saves.remember,
+]
+
 claim never uses Conversation.mime except [saves.mime]
 
 view Page() {
@@ -46,6 +53,7 @@ view Page() {
 }
 
 view AtTheWindow() {
+  if game.is_off_script and game.panels.is_empty() { <ErrandPicker/> }
   <div class="window">
     <Stage/>
     <div class="beside">

@@ -1,5 +1,6 @@
 // The state of the game, and everything that the player can do to it.
 import ./comic { Panel, Rethink }
+import ./errands { Errand }
 import ./gestures { Gesture }
 import ./meanings { Meaning }
 import ./saves
@@ -74,6 +75,8 @@ pub fn intend(meaning: Meaning) {
   @rehearsing = if is_unchanged { none } else { @picked }
   @intending = if is_unchanged { none } else { meaning }
 }
+
+pub fn choose(errand: Errand) { saves.choose(@story, errand) }
 
 pub fn show_hint() { @is_hint_shown = true }
 

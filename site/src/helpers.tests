@@ -2,6 +2,7 @@
 import test_tabs { BrowserTab, css, open_tab, role }
 import ./conversation { Conversation }
 import ./deeds { Deed }
+import ./errands { Errand }
 import ./gestures { Gesture }
 import ./meanings { Meaning, Topic }
 import ./stories { Script, Story }
@@ -44,6 +45,12 @@ pub fn open_off_script() -> BrowserTab {
   tab = open_tab("/")
   open_story(tab, "Off Script")
   tab
+}
+
+pub fn choose(tab: BrowserTab, errand: Errand) {
+  tab.type(role(:field, "The repair"), errand.repair.label)
+  tab.type(role(:field, "The other thing"), errand.matter.topic.label)
+  tab.type(role(:field, "On her mind"), errand.opening.label)
 }
 
 pub fn pick_meaning(tab: BrowserTab, meaning: Meaning) {

@@ -1,5 +1,6 @@
 // What's kept in the browser: a walk for each story that has been begun.
 import json { Json }
+import ./errands { Errand }
 import ./gestures { Gesture }
 import ./meanings { Meaning }
 import ./stories { Story }
@@ -100,12 +101,32 @@ pub fn Logbook.go(edit self, seen: Walk, place: Place) -> Bool {
   true
 }
 
-// The only change that loses a deed.
+// Returns false if it's refused, because the walk is no longer as it was seen.
+pub fn Logbook.choose(edit self, seen: Walk, errand: Errand) -> Bool {
+  spec was = (old self).walk(seen.story)
+  claim result == (was == seen)
+  claim @walk(seen.story)
+    == if result and was.story == :off_script and was.conversation.gestures.is_empty() {
+      Walk.with_errand(:off_script, errand)
+    } else {
+      was
+    }
+
+  claim differs_only_in(seen.story, old self, self)
+
+  var changed = @walk(seen.story)
+  if changed != seen { return false }
+  changed.choose(errand)
+  @record(changed)
+  true
+}
+
+// The only change that loses a deed. The errand stays selected, for another try.
 pub fn Logbook.start_over(edit self, story: Story) {
-  claim @walk(story) == Walk(story)
+  claim @walk(story) == Walk.with_errand(story, (old self).walk(story).errand())
   claim differs_only_in(story, old self, self)
 
-  @record(Walk(story))
+  @record(Walk.with_errand(story, @walk(story).errand()))
 }
 
 // Replaces the walk for this one's story.

@@ -1,6 +1,7 @@
 // The cases in the ticket for Off Script, played on the page.
 import test_tabs { BrowserTab, css }
-import ./helpers { finish, open_off_script, resay, say, valve_and_home, valve_and_soar }
+import ./errands { Errand }
+import ./helpers { choose, finish, open_off_script, resay, say, valve_and_home, valve_and_soar }
 
 with test_tabs
 
@@ -60,4 +61,44 @@ test "the hatch is offered from the first panel on, and you can come back for mo
   expect tab.is_visible("The errand isn't done after 1 panel. Par is 6.")
   tab.click("Back to the window")
   expect tab.is_visible("Panel 2 of up to 12")
+}
+
+test "the lamp and a child begins with soup, and is done in eight" {
+  set_time_limit(120s)
+  tab = open_off_script()
+  choose(tab, Errand { repair: :lamp, matter: :child, opening: :supper })
+  expect tab.is_visible("Par is 7.") and not tab.is_visible("Go to the hatch")
+  say(tab, [(:twist, :loose_bulb)])
+  go_inside(tab)
+  expect tab.texts(css(".aftermath li")) == ["She heats a pouch of soup. You never asked for that."]
+  expect_parting(tab, 1, "Point, Cradle and then Twist.")
+  expect score(tab) == ["Not done", "0 of 3 lines", "0 of 1 panel", "0"]
+
+  tab.click("Go back out to panel 1")
+  resay(tab, 1, :twist, :soup)
+  resay(tab, 1, :point, :that_valve)
+  say(tab, [
+    (:cradle, :tend_gerald), (:cross, :lamp_out), (:twist, :loose_bulb), (:heart, :adopting),
+    (:flutter, :terrified), (:flutter, :terrified), (:palm, :godmother),
+  ])
+  go_inside(tab)
+  expect score(tab) == ["Done", "3 of 3 lines", "8 of 8 panels", "2"]
+  expect tab.texts(css(".aftermath li"))[0] == "She heats a pouch of soup."
+  expect tab.is_visible("The errand is done in 8 panels. Par is 7.")
+  expect tab.has_text(css(".epilogue"), "Show me the photograph.")
+}
+
+test "the radio and you two can be partly understood by accident" {
+  tab = open_off_script()
+  choose(tab, Errand { repair: :radio, matter: :us, opening: :radio })
+  expect tab.is_visible("Par is 5.")
+  say(tab, [(:twist, :turn_it), (:cradle, :adopting)])
+  go_inside(tab)
+  expect tab.texts(css(".hers .words"))
+    == ["“Put the spare fuse in now.”", "“I'm in love with you.”"]
+  expect tab.texts(css(".aftermath li"))
+    == ["She fits the spare fuse. The radio starts its long warm-up. You never asked for that."]
+  expect score(tab) == ["Done", "0 of 3 lines", "0 of 2 panels", "0"]
+  expect tab.is_visible("The errand isn't done after 2 panels. Par is 5.")
+  expect tab.has_text(css(".epilogue"), "There was one part that I'm fairly sure of")
 }

@@ -2,6 +2,7 @@
 // another tab may have just written.
 import storage
 import ./comic { Rethink }
+import ./errands { Errand }
 import ./game
 import ./gestures { Gesture }
 import ./logbook { Logbook }
@@ -46,6 +47,11 @@ pub fn mime(story: Story, panel: Int, gesture: Gesture, meaning: Meaning?) -> Re
 pub fn go(story: Story, place: Place) -> Bool {
   seen = @logbook.walk(story)
   @saved.change(newest => newest.go(seen, place))
+}
+
+pub fn choose(story: Story, errand: Errand) {
+  seen = @logbook.walk(story)
+  _ = @saved.change(newest => newest.choose(seen, errand))
 }
 
 pub fn start_over(story: Story) { @saved.change(newest => newest.start_over(story)) }

@@ -30,8 +30,12 @@ pub type Walk {
   // You can't leave the window, and learn her side, until you've mimed enough.
   claim @place == :window or is_long_enough(@story, @conversation)
   claim every method { @story == old @story }
-  // Nothing but a gesture gets through the glass.
-  claim every method except [mime] { @conversation == old @conversation }
+  // Nothing but a gesture gets through the glass, though you choose her topic before the first.
+  claim every method except [mime, choose] { @conversation == old @conversation }
+  // The first mime fixes the errand.
+  claim every method {
+    (old self).conversation.gestures.is_empty() or @errand() == (old self).errand()
+  }
   // No change to a walk undoes anything that she has done.
   claim every method {
     (old self).conversation.done.is_prefix_of(@conversation.done)
@@ -69,6 +73,34 @@ pub fn Walk.errand(self) -> Errand {
 }
 
 fn Walk.script(self) -> Script { @story.script else panic("this spacewalk has no script") }
+
+// It changes nothing if there's a script, or once you've begun.
+pub fn Walk.choose(edit self, errand: Errand) {
+  claim if @story == :off_script and (old self).conversation.gestures.is_empty() {
+    @own_words == OwnWords(errand) and @conversation == Conversation(errand.opening)
+  } else {
+    identical(self, old self)
+  }
+
+  if @own_words is none or not @conversation.gestures.is_empty() { return }
+  @own_words = OwnWords(errand)
+  @conversation = Conversation(errand.opening)
+}
+
+// A new walk, with this errand if it's one whose errand you choose.
+pub fn Walk.with_errand(story: Story, errand: Errand) -> Walk {
+  claim result.story == story and result.place == :window
+  claim result.conversation == Conversation(result.errand().opening)
+  claim if story == :off_script {
+    result.own_words == OwnWords(errand)
+  } else {
+    result == Walk(story)
+  }
+
+  var walk = Walk(story)
+  walk.choose(errand)
+  walk
+}
 
 // What you mean in each panel that's been mimed.
 pub fn Walk.meant(self) -> List<Meaning> {

@@ -7,3 +7,17 @@
 .tag { color: var(--gold); font-size: 0.72rem; font-weight: 700; letter-spacing: 0.06em; text-transform: uppercase }
 .errand .said :global(svg) { color: var(--gold) }
 .could { margin-left: auto; color: var(--mist); font-size: 0.8rem; text-align: right }
+
+.picker { display: flex; flex-wrap: wrap; gap: 0.5rem 2rem; align-items: center; justify-content: space-between; margin-bottom: 0.9rem; padding: 0.6rem 0.9rem; border-radius: 10px; background: var(--space) }
+.picker hgroup, .picker p { margin: 0 }
+.picker hgroup p { font-size: 0.85rem }
+.choices { display: grid; flex: 1 1 26rem; grid-template-columns: repeat(3, minmax(0, 1fr)); gap: 0.5rem }
+.choices label { gap: 0.15rem; color: var(--mist); font-size: 0.8rem }
+.choices select { color: var(--paper) }
+.standing { min-width: 15rem; color: var(--mist); font-size: 0.85rem }
+.par { color: var(--gold); font: 600 1.2rem var(--serif) }
+
+@media (max-width: 40rem) {
+  .choices { grid-template-columns: minmax(0, 1fr); gap: 0.3rem }
+  .choices label { grid-template-columns: 7rem minmax(0, 1fr); align-items: center }
+}

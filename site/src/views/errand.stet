@@ -1,7 +1,54 @@
 // The errand, on the spacewalk that has no script.
 import icons { Icon }
+import ../errands { Errand, Matter, Repair }
 import ../game
+import ../meanings { Topic }
 import ../noor { gestures_for }
+
+pub view ErrandPicker() {
+  live par = game.errand.par()
+
+  <section class="picker" aria-labelledby="picker-heading">
+    <hgroup>
+      <h2 id="picker-heading">"Choose your errand"</h2>
+      <p>"Your first mime fixes it, until you start over."</p>
+    </hgroup>
+    <div class="choices">
+      <label>
+        "The repair"
+        <select
+          value={game.errand.repair}
+          on.change={game.choose(Errand { ..game.errand, repair: value })}
+        >
+          for repair in Repair.all { <option value={repair.name}>{repair.label}</option> }
+        </select>
+      </label>
+      <label>
+        "The other thing"
+        <select
+          value={game.errand.matter}
+          on.change={game.choose(Errand { ..game.errand, matter: value })}
+        >
+          for matter in Matter.all {
+            <option value={matter.name}>{matter.topic.label}</option>
+          }
+        </select>
+      </label>
+      <label>
+        "On her mind"
+        <select
+          value={game.errand.opening}
+          on.change={game.choose(Errand { ..game.errand, opening: value })}
+        >
+          for topic in Topic.all { <option value={topic.name}>{topic.label}</option> }
+        </select>
+      </label>
+    </div>
+    <div class="standing" role="status">
+      <p class="par">"Par is {@par}."</p>
+    </div>
+  </section>
+}
 
 // It shows which lines you've said, but never which she understood.
 pub view ErrandLines() {

@@ -1,7 +1,8 @@
 import test_tabs { css, role }
+import ../errands { Errand }
 import ../helpers {
-  gestures_in_strip, marks_on_stage, open_off_script, pick_meaning, resay, say, valve_and_home,
-  valve_and_soar,
+  choose, gestures_in_strip, marks_on_stage, open_off_script, pick_meaning, resay, say,
+  valve_and_home, valve_and_soar,
 }
 
 with test_tabs
@@ -75,4 +76,44 @@ test "there's no thirteenth panel, and each of the twelve can still be corrected
   tab.reload()
   expect gestures_in_strip(tab) == List.filled(12, Text("Thumbs up"))
   expect tab.count(role(:radio)) == 0 and tab.count(css(".errand .said")) == 0
+}
+
+test "the choice sets the lines and the par, and the first mime fixes it until you start over" {
+  tab = open_off_script()
+  expect tab.texts(css(".par")) == ["Par is 6."]
+  choose(tab, Errand { repair: :valve, matter: :us, opening: :home })
+  lines: List<Text> = ["dripping", "turn it shut", "I love you", "all along", "and you?"]
+  expect tab.texts(css(".par")) == ["Par is 10."] and tab.texts(css(".gloss")) == lines
+  expect tab.has_text(css("#stage"), "Noor is thinking about your going home.")
+  say(tab, [(:wrist, :all_along)])
+  expect marks_on_stage(tab) == [:inked_calendar] and tab.count(css("select")) == 0
+  tab.reload()
+  expect tab.texts(css(".gloss")) == lines and tab.count(css("select")) == 0
+
+  tab.click("Start over")
+  tab.click("Forget it all")
+  expect tab.texts(css(".par")) == ["Par is 10."] and marks_on_stage(tab).is_empty()
+  expect tab.value(role(:field, "On her mind")) == "home"
+}
+
+test "a tab that missed another's first mime can't change the errand" {
+  tab = open_off_script()
+  say(tab, [(:twist, :soup)])
+  begun = tab.stored(:unsent, "logbook")
+  tab.store(:unsent, "logbook", none)
+  tab.store(:unsent, "logbook", begun, is_heard: false)
+  tab.type(role(:field, "The repair"), "The lamp")
+  expect tab.stored(:unsent, "logbook") == begun and marks_on_stage(tab) == [:heated_soup]
+  expect tab.texts(css(".gloss"))[0] == "dripping"
+}
+
+test "a tab that missed another's choice doesn't begin an errand that it hasn't shown" {
+  tab = open_off_script()
+  tab.type(role(:field, "The repair"), "The lamp")
+  chosen = tab.stored(:unsent, "logbook")
+  tab.store(:unsent, "logbook", none)
+  tab.store(:unsent, "logbook", chosen, is_heard: false)
+  say(tab, [(:twist, :soup)])
+  expect tab.stored(:unsent, "logbook") == chosen
+    and tab.value(role(:field, "The repair")) == "lamp"
 }
