@@ -1,14 +1,24 @@
-// What's kept in the browser: a walk for each story that has been begun.
+// What's kept in the browser: a walk for each story that has been begun, and the record.
 import json { Json }
 import ./errands { Errand }
 import ./gestures { Gesture }
 import ./meanings { Meaning }
+import ./record { Record }
 import ./stories { Story }
 import ./walk { Place, Walk }
 
 // The walks are private, so that no other module can put one of its own making in their place.
-pub type Logbook { walks: List<Walk> = [] }
+pub type Logbook { walks: List<Walk> = [], pub readonly record: Record = Record() }
   claim every pub method except [start_over] { keeps_deeds(old self, self) }
+  // Only going inside touches the record, and no entry is ever lost or made worse.
+  claim every method except [go] { @record == old @record }
+  claim every method {
+    every errand: Errand {
+      if (old @record).best(errand) is some(was) {
+        @record.best(errand) is some(now) and now <= was
+      }
+    }
+  }
 
 pub Logbook is Json
 
@@ -29,14 +39,18 @@ pub fn Logbook.new() -> Logbook {
   Logbook {}
 }
 
-data UncheckedLogbook { walks: List<json.RawJson> }
+data UncheckedLogbook { walks: List<json.RawJson>, record: json.RawJson? = none }
 UncheckedLogbook is Json
 
-// Reads a save. If it's damaged, the walks that are still sound are kept.
+// Reads a save. If it's damaged, the walks and the entries of the record that are still sound are
+// kept.
 pub fn Logbook.read(text: Str) -> Logbook? {
   if json.try_decode<Logbook>(text) is some(whole) { return whole }
   damaged = try json.try_decode<UncheckedLogbook>(text)
-  Logbook { walks: damaged.walks.filter_map(walk => json.try_decode<Walk>(walk.text())) }
+  Logbook {
+    walks: damaged.walks.filter_map(walk => json.try_decode<Walk>(walk.text())),
+    record: damaged.record.map(raw => Record.salvage(raw.text())) else Record(),
+  }
 }
 
 pub fn Logbook.walk(self, story: Story) -> Walk {
@@ -82,7 +96,7 @@ pub fn Logbook.mime(
   var changed = @walk(seen.story)
   if changed != seen { return false }
   has_changed = changed.mime(panel, gesture, meaning: meaning)
-  @record(changed)
+  @put(changed)
   has_changed
 }
 
@@ -94,10 +108,26 @@ pub fn Logbook.go(edit self, seen: Walk, place: Place) -> Bool {
   claim @walk(seen.story).place == if result and was.can_leave() { place } else { was.place }
   claim differs_only_in(seen.story, old self, self)
 
+  // Going inside with the errand done records all the panels that were mimed, if that's your
+  // fewest.
+  spec panels = was.conversation.gestures.size
+  claim every errand: Errand {
+    @record.best(errand)
+      == if result and place is :inside(_) and was.has_done_errand() and errand == was.errand() {
+        min((old @record).best(errand) else panels, panels)
+      } else {
+        (old @record).best(errand)
+      }
+  }
+
   var changed = @walk(seen.story)
   if changed != seen { return false }
   changed.go(place)
-  @record(changed)
+  if place is :inside(_) and seen.has_done_errand() {
+    @record.note(seen.errand(), seen.conversation.gestures.size)
+  }
+
+  @put(changed)
   true
 }
 
@@ -117,7 +147,7 @@ pub fn Logbook.choose(edit self, seen: Walk, errand: Errand) -> Bool {
   var changed = @walk(seen.story)
   if changed != seen { return false }
   changed.choose(errand)
-  @record(changed)
+  @put(changed)
   true
 }
 
@@ -126,11 +156,11 @@ pub fn Logbook.start_over(edit self, story: Story) {
   claim @walk(story) == Walk.with_errand(story, (old self).walk(story).errand())
   claim differs_only_in(story, old self, self)
 
-  @record(Walk.with_errand(story, @walk(story).errand()))
+  @put(Walk.with_errand(story, @walk(story).errand()))
 }
 
 // Replaces the walk for this one's story.
-fn Logbook.record(edit self, walk: Walk) {
+fn Logbook.put(edit self, walk: Walk) {
   claim @walk(walk.story) == walk
   claim differs_only_in(walk.story, old self, self)
 

@@ -1,12 +1,22 @@
 // The cases in the ticket for Off Script, played on the page.
-import test_tabs { BrowserTab, css }
+import test_tabs { BrowserTab, css, open_tab, role }
 import ./errands { Errand }
-import ./helpers { choose, finish, open_off_script, resay, say, valve_and_home, valve_and_soar }
+import ./helpers {
+  choose, finish, gestures_in_strip, marks_on_stage, open_story, open_off_script, resay, say,
+  valve_and_home, valve_and_soar,
+}
 
 with test_tabs
 
 fn go_inside(tab: BrowserTab) { finish(tab, []) }
 fn score(tab: BrowserTab) -> List<Text> { tab.texts(css(".score dd")) }
+
+fn start_over(tab: BrowserTab) {
+  tab.click("Start over")
+  tab.click("Forget it all")
+}
+
+fn standing(tab: BrowserTab) -> List<Text> { tab.texts(css(".standing p")) }
 
 fn expect_parting(tab: BrowserTab, panel: Int, advice: Str) {
   expect tab.texts(css("#heading")) == ["You parted ways at panel {panel}."]
@@ -27,8 +37,12 @@ test "the valve and going home is done in par, then missed, and then reworded" {
   expect tab.texts(css(".aftermath li"))
     == ["She cranks the red valve shut, and tags it.", "She rings Friday on the calendar, in ink."]
 
-  tab.click("Start over")
-  tab.click("Forget it all")
+  start_over(tab)
+  expect standing(tab) == [
+    "Par is 6.",
+    "Your record for this errand is 6 panels.",
+    "1 of 63 errands done, and 1 at par.",
+  ]
   say(tab, valve_and_soar)
   go_inside(tab)
   understood = tab.texts(css(".hers .words"))
@@ -43,6 +57,7 @@ test "the valve and going home is done in par, then missed, and then reworded" {
   expect tab.is_visible("Not across: “flying home”, “on Friday”, “I'll miss you”")
   expect tab.has_text(css(".epilogue"), "it's about something else")
   tab.reload()
+  expect tab.is_visible("Your record for this errand is 6 panels.")
 
   tab.click("Back to the window")
   resay(tab, 4, :soar, :spraying)
@@ -86,6 +101,18 @@ test "the lamp and a child begins with soup, and is done in eight" {
   expect tab.texts(css(".aftermath li"))[0] == "She heats a pouch of soup."
   expect tab.is_visible("The errand is done in 8 panels. Par is 7.")
   expect tab.has_text(css(".epilogue"), "Show me the photograph.")
+  start_over(tab)
+  expect standing(tab) == [
+    "Par is 7.",
+    "Your record for this errand is 8 panels.",
+    "1 of 63 errands done, and 0 at par.",
+  ]
+  tab.type(role(:field, "On her mind"), "Gerald")
+  expect standing(tab) == [
+    "Par is 5.",
+    "You have no record for this errand yet.",
+    "1 of 63 errands done, and 0 at par.",
+  ]
 }
 
 test "the radio and you two can be partly understood by accident" {
@@ -101,4 +128,29 @@ test "the radio and you two can be partly understood by accident" {
   expect score(tab) == ["Done", "0 of 3 lines", "0 of 2 panels", "0"]
   expect tab.is_visible("The errand isn't done after 2 panels. Par is 5.")
   expect tab.has_text(css(".epilogue"), "There was one part that I'm fairly sure of")
+}
+
+// The window mustn't give away whether she understood.
+test "nothing is recorded until you go inside" {
+  tab = open_off_script()
+  say(tab, valve_and_home)
+  tab.click("Go to the hatch")
+  start_over(tab)
+  expect standing(tab)[1..]
+    == ["You have no record for this errand yet.", "0 of 63 errands done, and 0 at par."]
+}
+
+// Written by the page as it was before Off Script.
+const eleven_panels = `{"walks":[{"story":"drip","conversation":{"opening":"supper","gestures":["point","flutter","pinch","twist","thumb","soar","wrist","cross","heart","cradle","palm"],"done":[{"deed":"shut_valve","panel":3},{"deed":"pulled_alarm","panel":8}],"corrections":0},"place":"window"}]}`
+
+test "an older save opens with Monday as it was, and Off Script new" {
+  tab = open_tab("/")
+  tab.store(:unsent, "logbook", eleven_panels)
+  tab.reload()
+  expect gestures_in_strip(tab).size == 11 and marks_on_stage(tab) == [:shut_valve, :pulled_alarm]
+  expect tab.is_visible("Panel 12 of 12") and not tab.is_visible("Go to the hatch")
+  expect tab.texts(css(".walk small"))
+    == ["Monday · 11 of 12", "Tuesday · new", "Thursday · new", "Someday · new"]
+  open_story(tab, "Off Script")
+  expect standing(tab)[2] == "0 of 63 errands done, and 0 at par."
 }

@@ -26,6 +26,7 @@ live saved = storage.slot(
 live saved_story = storage.slot("story", Story.drip)
 
 pub live logbook = @saved.value
+pub live record = @logbook.record
 pub live last_story = @saved_story.value
 
 pub fn remember(story: Story) { @saved_story.set(story) }

@@ -114,6 +114,13 @@ pub fn Walk.meant(self) -> List<Meaning> {
 
 pub fn Walk.transcripts(self) -> Transcripts { Transcripts(@meant(), @conversation) }
 
+// A script's errand doesn't count, since you didn't find the way yourself.
+pub fn Walk.has_done_errand(self) -> Bool {
+  claim result == (@story == :off_script and @errand().is_done_in(@transcripts()))
+
+  @own_words is some(words) and words.errand.is_done_in(@transcripts())
+}
+
 pub fn Walk.corrections(self) -> Int { @conversation.corrections + (@own_words?.rewordings else 0) }
 
 pub fn Walk.has_asked_for(self, deed: Deed) -> Bool {

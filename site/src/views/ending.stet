@@ -6,6 +6,7 @@ import ../stories { epilogue }
 import ../art/figure { GestureIcon }
 import ../art/scene { Reunion }
 import ../transcripts { Line, Transcripts }
+import ./errand { Best }
 import ./threads { Threads }
 
 pub view Ending(guess: Size?) {
@@ -105,6 +106,7 @@ view ErrandResult(both: Transcripts) {
     if not missing.is_empty() {
       <p class="missing">"Not across: {missing.map(line => "“{line.gloss}”").join(", ")}"</p>
     }
+    <Best/>
   </div>
 }
 

@@ -9,7 +9,7 @@
 .could { margin-left: auto; color: var(--mist); font-size: 0.8rem; text-align: right }
 
 .picker { display: flex; flex-wrap: wrap; gap: 0.5rem 2rem; align-items: center; justify-content: space-between; margin-bottom: 0.9rem; padding: 0.6rem 0.9rem; border-radius: 10px; background: var(--space) }
-.picker hgroup, .picker p { margin: 0 }
+.picker hgroup, .picker p, .best { margin: 0 }
 .picker hgroup p { font-size: 0.85rem }
 .choices { display: grid; flex: 1 1 26rem; grid-template-columns: repeat(3, minmax(0, 1fr)); gap: 0.5rem }
 .choices label { gap: 0.15rem; color: var(--mist); font-size: 0.8rem }

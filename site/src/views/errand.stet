@@ -4,9 +4,11 @@ import ../errands { Errand, Matter, Repair }
 import ../game
 import ../meanings { Topic }
 import ../noor { gestures_for }
+import ../saves
 
 pub view ErrandPicker() {
   live par = game.errand.par()
+  live at_par = saves.record.at_par_count()
 
   <section class="picker" aria-labelledby="picker-heading">
     <hgroup>
@@ -46,8 +48,22 @@ pub view ErrandPicker() {
     </div>
     <div class="standing" role="status">
       <p class="par">"Par is {@par}."</p>
+      <Best/>
+      <p class="record">
+        "{saves.record.done_count()} of {errands.all.size} errands done, and {@at_par} at par."
+      </p>
     </div>
   </section>
+}
+
+pub view Best() {
+  <p class="best">
+    if saves.record.best(game.errand) is some(panels) {
+      "Your record for this errand is {panels} panels."
+    } else {
+      "You have no record for this errand yet."
+    }
+  </p>
 }
 
 // It shows which lines you've said, but never which she understood.
