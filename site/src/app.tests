@@ -84,3 +84,14 @@ test "on a phone, the button to mime is on the screen as soon as a gesture is pi
   expect button.y + button.height <= 700.0
   expect not tab.overflows_horizontally(css("html"))
 }
+
+test "the help explains Off Script, and opens at its top on a phone" {
+  tab = open_tab("/")
+  tab.resize(390, 700)
+  tab.click("How to play")
+  expect tab.has_text(css(".help"), "A line is across if")
+    and tab.has_text(css(".help"), "Try for par")
+  expect tab.bounding_box(css(".help h2")).y >= 0.0
+  tab.click("Got it")
+  expect tab.count(css(".help")) == 0
+}
