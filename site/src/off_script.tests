@@ -1,10 +1,14 @@
 // The cases in the ticket for Off Script, played on the page.
+import json
 import test_tabs { BrowserTab, css, open_tab, role }
 import ./errands { Errand }
+import ./gestures { Gesture }
 import ./helpers {
   choose, finish, gestures_in_strip, marks_on_stage, open_story, open_off_script, resay, say,
-  valve_and_home, valve_and_soar,
+  solution, valve_and_home, valve_and_soar,
 }
+import ./stories { Story }
+import ./walk { Walk }
 
 with test_tabs
 
@@ -153,4 +157,45 @@ test "an older save opens with Monday as it was, and Off Script new" {
     == ["Monday · 11 of 12", "Tuesday · new", "Thursday · new", "Someday · new"]
   open_story(tab, "Off Script")
   expect standing(tab)[2] == "0 of 63 errands done, and 0 at par."
+}
+
+fn expect_within(tab: BrowserTab, selector: Str, width: F64, height: F64) {
+  for box in tab.bounding_boxes(css(selector)) {
+    expect box.x >= 0.0 and box.x + box.width <= width
+    expect box.y >= 0.0 and box.y + box.height <= height
+  }
+
+  expect not tab.overflows_horizontally(css("html"))
+}
+
+test "it fits a phone, from the choice of errand to the ending" {
+  set_time_limit(120s)
+  tab = open_off_script()
+  tab.resize(390, 800)
+  expect_within(tab, "select, .standing p", 390.0, 800.0)
+  tab.click(role(:radio, "Thumbs up"))
+  expect_within(tab, ".errand li, .meaning, .chooser button", 390.0, 800.0)
+  say(tab, valve_and_soar)
+  go_inside(tab)
+  tops = tab.bounding_boxes(css(".transcripts li")).map(box => box.y)
+  expect tops.size == 12 and tops[..6] == tops[6..]
+  expect not tab.overflows_horizontally(css("html"))
+}
+
+test "the four tabs fit a phone, even with their longest labels" {
+  var walks = List<Text>()
+  for story in Story.all {
+    var walk = Walk(story)
+    gestures = if story.script is some(script) { solution(script) } else { [Gesture.thumb; 12] }
+    for panel, gesture in gestures { expect walk.mime(panel, gesture, meaning: :delicious) }
+    walk.go(:inside(none))
+    walks.push(json.encode(walk))
+  }
+
+  tab = open_tab("/")
+  tab.resize(390, 800)
+  tab.store(:unsent, "logbook", "\{\"walks\":[{walks.join(",")}]}")
+  expect tab.count(css(".walk small"), showing: "understood") == 4
+  expect_within(tab, ".walk", 390.0, 800.0)
+  expect not tab.overflows_horizontally(css(".walks, [role=tab]"))
 }

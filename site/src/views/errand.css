@@ -19,5 +19,4 @@
 
 @media (max-width: 40rem) {
   .choices { grid-template-columns: minmax(0, 1fr); gap: 0.3rem }
-  .choices label { grid-template-columns: 7rem minmax(0, 1fr); align-items: center }
 }

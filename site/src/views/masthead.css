@@ -19,6 +19,10 @@ h1 em { color: var(--gold) }
 /* On a phone the buttons show only their icons, and keep their words for a screen reader. */
 @media screen and (max-width: 40rem) {
   .tools span { position: absolute; width: 1px; height: 1px; overflow: hidden; clip-path: inset(50%) }
+
+  /* Four tabs fit only if their small print can take two lines. */
+  .walks :global([role="tab"]) { flex: 1 1 0; align-items: start; min-width: 0 }
+  .walk small { white-space: normal }
 }
 
 @media print {
