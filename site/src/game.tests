@@ -1,6 +1,7 @@
 import test_tabs { BrowserTab, css, open_blank_tab, open_tab }
 import ./helpers {
-  correct, finish, gestures_in_strip, marks_on_stage, obvious_monday, open_story, play, solution,
+  correct, finish, gestures_in_strip, marks_on_stage, obvious_monday, open_off_script, open_story,
+  play, say, solution, valve_and_soar,
 }
 
 with test_tabs
@@ -20,6 +21,8 @@ test "all three spacewalks can be played through, one after another" {
   expect tab.count(css(".aftermath li")) == 2 and tab.count(css(".aftermath .deed")) == 0
   expect progress(tab)
     == ["Monday · understood", "Tuesday · understood", "Thursday · understood", "Someday · new"]
+  tab.click("On to Someday")
+  expect tab.is_visible("Choose your errand")
 }
 
 test "going on to a spacewalk that's already begun finds it as it was left" {
@@ -198,4 +201,11 @@ test "random clicking never breaks the page" {
   tab = open_tab("/")
   play(tab, obvious_monday[..each(0, 12)])
   tab.run_random_steps(120)
+}
+
+test "random clicking never breaks Off Script" {
+  set_time_limit(120s)
+  tab = open_off_script()
+  say(tab, valve_and_soar[..each(0, 6)])
+  tab.run_random_steps(80)
 }

@@ -3,27 +3,43 @@
 import random
 import test_tabs { BrowserTab, css, open_tab, role }
 import ./deeds { Deed }
+import ./errands { Errand }
 import ./gestures { Gesture }
-import ./helpers { correct, gestures_in_strip, open_story, play, solution, story_of }
-import ./meanings { Meaning }
+import ./helpers {
+  choose, correct, finish, gestures_in_strip, open_story, play, resay, say, solution, story_of,
+}
+import ./meanings { Meaning, Topic }
 import ./noor { reading }
 import ./replies { reply_to }
-import ./stories { Script }
+import ./stories { Outcome, Script, epilogue }
 
 with test_tabs
 
 type Spot = window | hatch | inside
 
 data Model {
-  script: Script,
+  script: Script?,
+  errand: Errand,
   gestures: List<Gesture> = [],
   done: List<(Deed, Int)> = [],
   corrections: Int = 0,
   spot: Spot = :window,
+  // Off script, these are what you mean in each panel, and all that you've ever meant.
+  said: List<Meaning> = [],
+  ever_said: List<Meaning> = [],
 }
 
+fn scripted(script: Script) -> Model {
+  Model {
+    script,
+    errand: Errand { repair: script.repair, matter: script.matter, opening: script.opening },
+  }
+}
+
+fn Model.known_script(self) -> Script { @script else panic("this model has no script") }
+
 fn Model.understood(self) -> List<Meaning> {
-  var topic = @script.opening, understood = List<Meaning>()
+  var topic = @errand.opening, understood = List<Meaning>()
   for gesture in @gestures {
     meaning = reading(gesture, topic)
     understood.push(meaning)
@@ -34,7 +50,8 @@ fn Model.understood(self) -> List<Meaning> {
 }
 
 fn Model.meant(self) -> List<Meaning> {
-  @script.beats()[..@gestures.size].map(beat => beat.meaning)
+  script = @script else return @said
+  script.beats()[..@gestures.size].map(beat => beat.meaning)
 }
 
 fn Model.deeds_through(self, last_panel: Int) -> List<Deed> {
@@ -85,7 +102,7 @@ test "in every panel of every story, she answers the gesture and not the line" {
   script = each(Script.all)
   tab = open_tab("/")
   open_story(tab, story_of(script).title)
-  var so_far = Model { script }
+  var so_far = scripted(script)
   for panel, right in solution(script) {
     save = tab.stored(:unsent, "logbook")
     for gesture in Gesture.all {
@@ -104,7 +121,7 @@ test "a correction that could mean the line is read from her topic too" {
   script = each(Script.all)
   tab = open_tab("/")
   open_story(tab, story_of(script).title)
-  var model = Model { script }
+  var model = scripted(script)
   for gesture in solution(script) { mime_next(tab, edit model, gesture) }
   for panel, right in solution(script) {
     line = script.beats()[panel].meaning
@@ -141,13 +158,14 @@ fn expect_strip(tab: BrowserTab, model: Model) {
 
 fn expect_ending(tab: BrowserTab, model: Model) {
   (meant, understood) = (model.meant(), model.understood())
-  numbered = List.filled_by(12, panel => "{panel + 1}. {model.gestures[panel].label}")
+  panels = model.gestures.size
+  numbered = List.filled_by(panels, panel => "{panel + 1}. {model.gestures[panel].label}")
   expect tab.texts(css(".yours .gesture")) == numbered
   expect tab.texts(css(".hers .gesture")) == numbered
   expect tab.texts(css(".yours .words")) == quoted(meant)
   expect tab.texts(css(".hers .words")) == quoted(understood)
 
-  apart = List.filled_by(12, panel => panel).filter(panel => meant[panel] != understood[panel])
+  apart = List.filled_by(panels, panel => panel).filter(panel => meant[panel] != understood[panel])
   expect tab.texts(css("#heading")) == [
     if apart.first() is some(panel) {
       "You parted ways at panel {panel + 1}."
@@ -155,18 +173,21 @@ fn expect_ending(tab: BrowserTab, model: Model) {
       "It was the same conversation."
     },
   ]
-  expect tab.texts(css(".score dd"))[2..]
-    == ["{12 - apart.size} of 12 panels", "{model.corrections}"]
+  expect tab.texts(css(".score dd"))[2..] == [
+    "{panels - apart.size} of {panels} {if panels == 1 { "panel" } else { "panels" }}",
+    "{model.corrections}",
+  ]
 
   deeds = model.deeds_through(11)
   expect tab.texts(css(".score dd"))[0]
-    == if deeds.has(model.script.repair.deed) { "Done" } else { "Not done" }
+    == if deeds.has(model.errand.repair.deed) { "Done" } else { "Not done" }
   expect_marks(tab, ".ending .picture", deeds)
-  expect tab.texts(css(".aftermath li")) == deeds.map(deed => if meant.has(deed.cause) {
-    Text(deed.account)
-  } else {
-    "{deed.account} You never asked for that."
-  })
+  expect tab.texts(css(".aftermath li"))
+    == deeds.map(deed => if (meant + model.ever_said).has(deed.cause) {
+      Text(deed.account)
+    } else {
+      "{deed.account} You never asked for that."
+    })
 }
 
 fn quoted(meanings: [Meaning]) -> List<Text> { meanings.map(meaning => "“{meaning.words}”") }
@@ -191,7 +212,7 @@ fn go_to_window(tab: BrowserTab, edit model: Model) {
 // Mimes any panels that are left from the story's solution.
 fn go_to_hatch(tab: BrowserTab, edit model: Model) {
   go_to_window(tab, edit model)
-  for gesture in solution(model.script)[model.gestures.size..] {
+  for gesture in solution(model.known_script())[model.gestures.size..] {
     mime_next(tab, edit model, gesture)
   }
 
@@ -223,7 +244,7 @@ fn take_step(tab: BrowserTab, edit model: Model, step: Step, panel: Int, gesture
     :start_over => {
       tab.click("Start over")
       tab.click("Forget it all")
-      model = Model { script: model.script }
+      model = scripted(model.known_script())
       expect_page(tab, model)
       mime_next(tab, edit model, gesture)
     }
@@ -234,7 +255,7 @@ fn take_step(tab: BrowserTab, edit model: Model, step: Step, panel: Int, gesture
     :reload => {
       // It opens at the spacewalk that was last chosen, perhaps in the other tab.
       tab.reload()
-      open_story(tab, story_of(model.script).title)
+      open_story(tab, story_of(model.known_script()).title)
     }
   }
 }
@@ -251,11 +272,11 @@ test "two tabs agree with the model, whatever is done in either" {
   var rng = random.new(each(0..6)), steps = steps_in_a_game
   rng.shuffle(edit steps)
   tabs = [open_tab("/"), open_tab("/")]
-  var models = Script.all.map(script => Model { script })
+  var models = Script.all.map(script => scripted(script))
 
   // Every walk begins with a deed to lose.
   for edit model in models {
-    open_story(tabs[0], story_of(model.script).title)
+    open_story(tabs[0], story_of(model.known_script()).title)
     for gesture in [Gesture.twist, :palm] { mime_next(tabs[0], edit model, gesture) }
     expect not model.done.is_empty()
   }
@@ -263,11 +284,11 @@ test "two tabs agree with the model, whatever is done in either" {
   for turn in steps.chunks(3) {
     tab = tabs[rng.below(2)]
     edit model = models[rng.below(3)]
-    onward = "On to {story_of(model.script).day}"
+    onward = "On to {story_of(model.known_script()).day}"
     if tab.is_visible(onward) {
       tab.click(onward)
     } else {
-      open_story(tab, story_of(model.script).title)
+      open_story(tab, story_of(model.known_script()).title)
     }
 
     expect_page(tab, model)
@@ -279,8 +300,90 @@ test "two tabs agree with the model, whatever is done in either" {
 
   for model in models {
     for tab in tabs {
-      open_story(tab, story_of(model.script).title)
+      open_story(tab, story_of(model.known_script()).title)
       expect_page(tab, model)
     }
+  }
+}
+
+fn Model.across(self, lines: [Meaning]) -> Int {
+  understood = @understood()
+  lines.count(line => List.filled_by(@said.size, i => (@said[i], understood[i])).has((line, line)))
+}
+
+fn Model.is_errand_done(self) -> Bool {
+  @across(@errand.repair.lines) + @across(@errand.matter.lines) == 5
+}
+
+// Mimes the next panel off script, or corrects an earlier one.
+fn say_at(tab: BrowserTab, edit model: Model, panel: Int, gesture: Gesture, meaning: Meaning) {
+  if panel == model.gestures.size {
+    say(tab, [(gesture, meaning)])
+    model.gestures.push(gesture)
+    model.said.push(meaning)
+  } else if (model.gestures[panel], model.said[panel]) != (gesture, meaning) {
+    resay(tab, panel + 1, gesture, meaning)
+    model.gestures[panel] = gesture
+    model.said[panel] = meaning
+    model.corrections += 1
+  }
+
+  model.ever_said.push(meaning)
+  model.act()
+}
+
+fn expect_errand_ending(tab: BrowserTab, model: Model, fewest: Int?) {
+  expect_ending(tab, model)
+  matter = model.errand.matter
+  across = model.across(matter.lines)
+  expect tab.texts(css(".score dd"))[1] == "{across} of 3 lines"
+  outcome: Outcome = if across == 3 {
+    :wholly
+  } else if model.understood().has(matter.lines[0]) {
+    :partly
+  } else {
+    :missed
+  }
+
+  expect tab.texts(css(".epilogue")) == [Text(epilogue(matter, outcome))]
+  verdict = if model.is_errand_done() { "is done in" } else { "isn't done after" }
+  expect tab.has_text(css(".errand-verdict"), "{verdict} {model.gestures.size} panel")
+  expect tab.has_text(
+    css(".best"),
+    if fewest is some(panels) { "is {panels} panels" } else { "no record" },
+  )
+}
+
+type Move = add | reword | regesture
+
+// Each game does its errand in par, and then spoils it.
+test "off script, two tabs agree with the model" {
+  set_time_limit(120s)
+  var rng = random.new(each(0..4))
+  var moves: List<Move> = [:add, :add, :reword, :reword, :regesture, :regesture]
+  rng.shuffle(edit moves)
+  tabs = [open_tab("/"), open_tab("/")]
+  for tab in tabs { open_story(tab, "Off Script") }
+  var model = Model { script: none, errand: errands.all[rng.below(63)] }
+  choose(tabs[0], model.errand)
+  var topic = model.errand.opening
+  for panel, gesture in model.errand.route() {
+    say_at(tabs[panel % 2], edit model, panel, gesture, reading(gesture, topic))
+    topic = reading(gesture, topic).topic
+  }
+
+  fewest = model.gestures.size
+  expect model.is_errand_done()
+  finish(tabs[0], [])
+  expect_errand_ending(tabs[1], model, fewest)
+  for move in moves {
+    (tab, other) = if rng.below(2) == 0 { (tabs[0], tabs[1]) } else { (tabs[1], tabs[0]) }
+    tab.click("Back to the window")
+    panel = if move == :add { model.gestures.size } else { rng.below(model.gestures.size) }
+    gesture = if move == :reword { model.gestures[panel] } else { Gesture.all[rng.below(12)] }
+    say_at(tab, edit model, panel, gesture, reading(gesture, Topic.all[rng.below(7)]))
+    expect_page(other, model)
+    finish(other, [])
+    expect_errand_ending(tab, model, fewest)
   }
 }
