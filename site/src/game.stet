@@ -70,6 +70,9 @@ pub fn rehearse(gesture: Gesture) {
 
 // A new meaning is a correction even if the gesture is the same, so that's rehearsed too.
 pub fn intend(meaning: Meaning) {
+  claim (@intending == meaning and @rehearsing == old @picked)
+    or (@intending is none and @rehearsing is none and @revisiting is not none)
+
   is_unchanged =
     @revisiting is not none and @staged?.gesture == @picked and @staged?.intended == meaning
   @rehearsing = if is_unchanged { none } else { @picked }

@@ -87,6 +87,8 @@ pub fn Logbook.mime(
       or @walk(seen.story).meant() != was.meant())
   claim differs_only_in(seen.story, old self, self)
 
+  claim if result and seen.story == :off_script { @walk(seen.story).meant()[panel] == meaning }
+
   // No gesture is replaced unless the player saw it there.
   claim every i, mimed in was.conversation.gestures {
     @walk(seen.story).conversation.gestures[i] == mimed

@@ -32,6 +32,7 @@ pub type Walk {
   claim every method { @story == old @story }
   // Nothing but a gesture gets through the glass, though you choose her topic before the first.
   claim every method except [mime, choose] { @conversation == old @conversation }
+  claim every method except [mime, choose] { @own_words == old @own_words }
   // The first mime fixes the errand.
   claim every method {
     (old self).conversation.gestures.is_empty() or @errand() == (old self).errand()
@@ -112,7 +113,13 @@ pub fn Walk.meant(self) -> List<Meaning> {
   @script().lines()[..@conversation.gestures.size]
 }
 
-pub fn Walk.transcripts(self) -> Transcripts { Transcripts(@meant(), @conversation) }
+pub fn Walk.transcripts(self) -> Transcripts {
+  claim result.yours.map(line => line.gesture) == @conversation.gestures
+  claim result.yours.map(line => line.meaning) == @meant()
+  claim result.hers.map(line => line.meaning) == @conversation.understood()
+
+  Transcripts(@meant(), @conversation)
+}
 
 // A script's errand doesn't count, since you didn't find the way yourself.
 pub fn Walk.has_done_errand(self) -> Bool {
@@ -147,6 +154,28 @@ pub fn Walk.mime(edit self, panel: Int, gesture: Gesture, meaning: Meaning? = no
   claim @conversation == if is_accepted { before.after_miming(panel, gesture) } else { before }
   claim @place == old @place and @errand() == (old self).errand()
   claim result == (@conversation.gestures != before.gestures or @meant() != (old self).meant())
+
+  // Changing only a meaning changes none of her readings, answers or deeds.
+  claim if before.gestures.get(panel) == gesture { @conversation == before }
+
+  // A new gesture, a new meaning or both is one correction.
+  spec is_correction = result and panel < before.gestures.size
+  claim @corrections() == (old self).corrections() + if is_correction { 1 } else { 0 }
+
+  // Off script, the panel means what you picked, and you've asked for whatever you've ever meant.
+  claim if @story == :off_script
+      and is_accepted
+      and 0 <= panel <= before.gestures.size
+      and panel < 12 {
+    @meant()[panel] == meaning
+  }
+
+  claim every i, meant in (old self).meant() { i == panel or @meant()[i] == meant }
+  claim if @story == :off_script {
+    every deed: Deed {
+      @has_asked_for(deed) == ((old self).has_asked_for(deed) or (result and meaning == deed.cause))
+    }
+  }
 
   if not @accepts(gesture, meaning) { return false }
   has_mimed = @conversation.mime(panel, gesture)
