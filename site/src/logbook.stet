@@ -81,7 +81,7 @@ pub fn Logbook.mime(
       was.conversation
     }
 
-  claim @walk(seen.story).place == was.place
+  claim @walk(seen.story).place == was.place and @walk(seen.story).errand() == was.errand()
   claim result
     == (@walk(seen.story).conversation.gestures != was.conversation.gestures
       or @walk(seen.story).meant() != was.meant())
@@ -107,6 +107,7 @@ pub fn Logbook.go(edit self, seen: Walk, place: Place) -> Bool {
   spec was = (old self).walk(seen.story)
   claim result == (was == seen)
   claim @walk(seen.story).conversation == was.conversation
+  claim @walk(seen.story).own_words == was.own_words
   claim @walk(seen.story).place == if result and was.can_leave() { place } else { was.place }
   claim differs_only_in(seen.story, old self, self)
 
