@@ -57,53 +57,66 @@ Where the ticket was silent, these were decided:
 
 ## What's proved
 
-These hold for every story, and every run of gestures and corrections. They're about calls that return, so they don't say that the page never panics.
+These hold for all four spacewalks, and every run of gestures and corrections. They're about calls that return, so they don't say that the page never panics.
 
 **Your intent doesn't reach her.**
 
 - Each of her readings follows from the gesture and her topic at that point. Her transcript, and her answer in each panel of the strip, come from those readings alone.
-- The logbook is given just the gesture that's picked, for the story and the panel that are chosen. It and the walk pass that gesture on as it is. They accept it whenever you're at the window, the panel is in reach and the spacewalk is as you saw it. No other handler can mime, and moving about changes nothing in the conversation.
+- The logbook is given just the gesture that's picked, for the story and the panel that are chosen. It and the walk pass that gesture on as it is. They accept it whenever you're at the window, the panel is in reach, the spacewalk is as you saw it and, off script, you've picked one of that gesture's meanings. No other handler can mime, and moving about changes nothing in the conversation.
+- Off script, the panel keeps the meaning that's picked. Which of the gesture's meanings that is makes no difference to her readings, answers or deeds, and changing only a meaning changes none of them.
 - Every gesture has at least four meanings, and she never changes the subject when one of them fits her topic.
 
 **A correction makes her reconsider, and undoes nothing.**
 
 - A correction replaces just that panel's gesture. Her readings of the earlier panels stay as they were, and the rest are read again. The panels that are listed as reconsidered are just the later ones whose reading changed.
+- A new gesture, a new meaning or both counts as one correction.
 - No change to a conversation removes or alters a deed, or does one twice. After each gesture or correction, she has done just what she had done before, plus what she now understands to be called for.
 - A deed belongs to the first panel that called for it when she did it. The strip is given it as that panel's caption, and for the picture of that panel and every later one. No correction takes it out of either.
-- Starting over is the only one of the logbook's changes that loses a deed, and the page makes it only after a yes to the question about starting that spacewalk over. A change to one spacewalk leaves the other two as they were.
-- The logbook refuses a gesture or a change of place if the spacewalk is no longer as you saw it, so no gesture is replaced unseen.
-- The page writes to storage only by way of the four functions in saves.stet, and no handler asks for a blank logbook.
+- Starting over is the only one of the logbook's changes that loses a deed, and the page makes it only after a yes to the question about starting that spacewalk over. A change to one spacewalk leaves the others as they were.
+- The logbook refuses a gesture, a choice of errand or a change of place if the spacewalk is no longer as you saw it, so no gesture is replaced unseen.
+- The page writes to storage only by way of the five functions in saves.stet, and no handler asks for a blank logbook.
 
 **The transcripts match.**
 
 - The two have the same gestures in the same order, which are the ones in the conversation. The parting is the first place where they differ, and there's none only if they're equal.
-- The score counts the lines on which they agree. Once the personal matter has come up, it counts as wholly understood if, and only if, all its lines were.
-- Every story can be understood word for word. There's always a gesture to suggest for the parting, and each one that's suggested gets that line across.
-- You can leave the window once all twelve panels are mimed, and not before.
+- The score counts the lines on which they agree. With a script, once the personal matter has come up, it counts as wholly understood if, and only if, all its lines were.
+- Every script can be understood word for word. There's always a gesture to suggest for its parting, and each one that's suggested gets that line across.
+- You can leave the window once all twelve panels are mimed, or off script one, and not before. There's never a thirteenth.
+
+**Off script, par and the record are right.**
+
+- No errand is ever done in fewer panels than its par, and there's a way to do it in par with no misreading. That the search finds a par at all is tested, for each of the 63.
+- A run that's suggested for the parting gets its line across, and no shorter one does. That there always is one is tested, for every topic and meaning.
+- A line is across just when you meant it and she understood it in the same panel, and the errand is done just when all five are. The count of the matter's lines and the choice of last scene follow the rules above.
+- A deed counts as asked for from when you first mean its cause, whatever you correct afterward.
+- Once a panel is mimed, only starting over lets the errand change.
+- Going inside with the errand done records the panels that were mimed, if that's your fewest for it. None of the logbook's other changes touches the record, and none loses an entry or makes it worse.
 
 ### Where the proofs stop
 
 - **At the markup.** No claim says what a view draws. The live values in game.stet, which hand the rules' answers to the views, have no claims either.
-- **At the pick.** "Picked" means what game.stet holds when it mimes. No claim says which gesture a tile picks, or stops a handler from changing the pick first.
+- **At the pick.** "Picked" means what game.stet holds when it mimes. No claim says which gesture, meaning or errand a control picks, or stops a handler from changing the pick first.
 - **Inside saves.stet.** No claim says that a save is kept or read back, or that an older copy isn't written over it. Nor does one cover which spacewalk is passed as the one that you saw, or which two conversations are compared to find the reconsidered panels.
-- **At the tables.** Her readings, her replies and the cause of each deed are taken as written.
+- **At the tables.** Her readings, her replies, the cause of each deed and the lines of each errand are taken as written.
 
 The claims about handlers and vars also rest on Stet's model of a page, which is experimental.
 
 ## What's checked as it runs
 
-Each spacewalk in a save is checked when it's read. It's refused if it has over twelve panels, a deed twice or in a panel that isn't there, the wrong opening topic, or a way inside before the last panel. That spacewalk then begins afresh, and the others are kept. If the text isn't a list of spacewalks at all, none is kept. Either way, the next save sets the old text aside under another key. Nothing checks that a save's deeds fit its gestures.
+Each spacewalk in a save is checked when it's read. It's refused if it has over twelve panels, a deed twice or in a panel that isn't there, the wrong opening topic, or a way inside too early. Off Script is also refused unless it has an errand, and one of its gesture's meanings for each panel. That spacewalk then begins afresh, and the others and the record are kept. An entry of the record is dropped, by itself, unless it's an errand with 1 to 12 panels. If the text has no list of spacewalks at all, nothing is kept. Either way, the next save sets the old text aside under another key. Nothing checks that a save's deeds fit its gestures, or that its record was earned.
 
-The logbook is in the storage area that outlasts a crash. Where that has no readable save, the page uses one that an earlier version left in local storage. It never changes that one, so a rollback shows the game as it stood before the upgrade.
+The logbook is in the storage area that outlasts a crash. Where that has no readable save, the page uses one that an earlier version left in local storage. It never changes that one, so a rollback shows the game as it stood before the upgrade. A version from before Off Script still reads the other three spacewalks, but its next save leaves out Off Script and the record.
 
 ## What's only tested
 
-- All that the page draws and says: the stage, the strip, the marks that her deeds leave, the chart, the printed transcripts, the score, the verdict on your guess, and whether the personal matter was missed or partly understood.
-- That the page follows the three rules from the click to the picture. playthrough.tests compares it with a plain model for every gesture in every panel of each story's solution, and in six shuffled games in two tabs.
+- All that the page draws and says: the stage, the strip, the marks that her deeds leave, the chart, the printed transcripts, the score, the verdict on your guess, the five lines, the counts of errands done and at par, and whether a script's personal matter was missed or partly understood.
+- That the page follows the three rules from the click to the picture. playthrough.tests compares it with a plain model for every gesture in every panel of each script's solution, and in ten shuffled games in two tabs, four of them off script. off_script.tests plays the ticket's cases.
 - That deeds survive a reload, a killed browser, an upgrade, damage to another spacewalk, a second tab, and a tab that missed another's save. If the browser won't save, the game goes on, but a reload loses what wasn't saved.
-- That each story has at least three lines where a fair gesture is misread.
+- That the record survives a reload, and damage to a spacewalk or to another entry. That older saves open.
+- That Off Script and the chart fit a phone 390 wide, and that deeds at the window have one color.
+- That each script has at least three lines where a fair gesture is misread.
 - That over a third of each deed's mark is in sight, in each of her stances and each ending.
-- That the transcripts stay whole, level and side by side on paper. The test breaks one ending into columns of 128 sizes, which Chromium does as it does sheets.
+- That the transcripts stay whole, level and side by side on paper. The test breaks two endings, of twelve lines and of five, into columns of 128 sizes, which Chromium does as it does sheets.
 
 The animation isn't tested.
 
@@ -115,6 +128,7 @@ It's in site/src. The scripts in site/test drive Chromium, for what a page test 
 |-|-|
 | The language | gestures, meanings, and noor, which has her table of readings |
 | The rules | conversation, deeds, transcripts, walk and logbook |
+| Off Script's rules | errands, own_words, record, and steering, which finds the shortest runs |
 | The writing | stories and replies |
 | What's derived for the screen | comic and debrief |
 | The state | game, and saves, which keeps it in the browser |
@@ -125,6 +139,7 @@ The page uses Stet's look, tabs, dialogs and icons. It leaves out these parts:
 
 - **extra/data_table,** since the transcripts are two lists that mustn't be sorted or filtered, and that stay side by side on a phone.
 - **extra/diff_view,** since the two versions differ by whole meanings, and not by edited words.
+- **widgets/combobox,** since an errand's three choices have at most seven options each, which suits plain selects.
 - **extra/undo,** since a correction is no undo.
 - **Toasts and tooltips,** since her second thoughts and a gesture's meanings are clues, which should stay on the screen.
-- **Shortcuts,** since the only one is Escape, which leaves a correction. The gestures are radio buttons, so the arrow keys and Enter work already.
+- **Shortcuts,** since the only one is Escape, which leaves a correction. The gestures and meanings are radio buttons, so the arrow keys and Enter work already.
