@@ -89,6 +89,9 @@ test "any damage to any spacewalk's save leaves the others as they were" {
   }
 
   sound = copy texts[Int(story)]
+
+  // Two panels are enough for Off Script's hatch, so there it's too early only before the first.
+  too_early = if story == :off_script { json.encode(Walk(story)) } else { copy sound }
   opening = `"conversation":{"opening":`
   tab = open_tab("/")
   for (part, damage) in [
@@ -101,14 +104,14 @@ test "any damage to any spacewalk's save leaves the others as they were" {
     (`"deed":"`, `"deed":"un`),
     (`"panel":`, `"panel":9`),
     (`"corrections":0`, `"corrections":-1`),
-    (`"window"`, `"hatch"`),
+    (sound, too_early.replace(`"window"`, `"hatch"`)),
   ] {
     texts[Int(story)] = sound.replace(part, damage)
     tab.store(:unsent, "logbook", "\{\"walks\":[{texts.join(",")}]}")
     for other in Story.all {
       open_story(tab, other.title)
       expect gestures_in_strip(tab) == if other == story { [] } else { ["Twist", "Palm on glass"] }
-      expect marks_on_stage(tab).is_empty() == (other == story)
+      expect marks_on_stage(tab).is_empty() == (other == story) and tab.is_visible(css("#stage"))
     }
   }
 }
