@@ -13,13 +13,20 @@ Three spacewalks have their lines written for you. On the fourth, Off Script, yo
     stet prove
     stet release        # writes the site to site/dist
 
+## Questions for the owner
+
+Both are about a cut, after which the conversation goes on "as though I had never mimed that panel".
+
+- **Should a deed outlast the panel that prompted it?** It does, since the brief says that no correction undoes what she has physically done. So it stays in the cabin and the ending, and "The repair" can be Done though its panel is gone.
+- **Did you ask for a deed, if you meant it only in a panel that you've cut?** You did, as with a panel that you've corrected, so the ending doesn't say "You never asked for that".
+
 ## The rules
 
 **She reads each gesture from her own understanding, and never from your intent.** Her understanding is a topic: that of the last thing she understood, or what she had in mind when you knocked. She stays on it if the gesture has a meaning there, and otherwise supposes that you've changed the subject. That's why one misreading can last for many panels.
 
 **A correction makes her reconsider the later gestures, but undoes nothing that she has physically done.** She acts on whatever she now understands, so a correction can add to her deeds. She does each thing only once.
 
-**Both final transcripts have the same gestures in the same order.** They're the gestures as last corrected.
+**Both final transcripts have the same gestures in the same order.** They're the gestures as last corrected, without any that were cut.
 
 The owner has settled these:
 
@@ -42,18 +49,21 @@ Where the brief was silent, these were decided:
 
 **In each panel you pick a gesture, and then any of its meanings.** What you mean never reaches her, so changing only a meaning changes none of her readings, answers or deeds. Changing a panel's gesture, its meaning or both is one correction. You may go to the hatch after any panel, and come back to correct or add panels, up to twelve.
 
-**A line is across** if, in some panel, you meant it and she understood it. The errand is done when all five are. Its par is the fewest panels that can do it, and every errand can be done in par with no misreading.
+**A panel that you've gone back to can be cut,** with one click and no question, unless it's the only one. Later panels move up by one, with their gestures and meanings, and she reads them afresh. Those that she now reads differently are marked as reconsidered, under their new numbers. You're left at the end of the conversation with nothing picked, and the freed panel can be used again. A cut is one correction, so it undoes no deed, and it's saved and shared like any other move. The five lines, the ending and the record go by the panels that remain. The scripted spacewalks have no cuts.
 
-**The ending** counts each of the matter's three lines once, and takes its last scene from the spacewalk with that matter. "The repair" goes by her deeds. Where no one gesture would have got the parting's line across, it suggests a shortest run that would. A deed was never asked for unless you've meant its cause on this spacewalk, even in a panel since corrected.
+**A line is across** if, in some panel, you meant it and she understood it. The errand is done when all five are. Its par is the fewest panels that can do it, and every errand can be done in par with no misreading. The par is shown with the five lines.
 
-**The record** has your fewest panels for each errand that you've gone inside with done, counting all that were mimed. It outlasts reloads and starting over.
+**The ending** counts each of the matter's three lines once, and takes its last scene from the spacewalk with that matter. "The repair" goes by her deeds. Where no one gesture would have got the parting's line across, it suggests a shortest run that would. A deed was never asked for unless you've meant its cause on this spacewalk, even in a panel since corrected or cut.
 
-Where the ticket was silent, these were decided:
+**The record** has your fewest panels for each errand that you've gone inside with done, counting all that remain. It's never under par, and it outlasts reloads and starting over.
+
+Where the tickets were silent, these were decided:
 
 - The errand begins as the valve and going home, with supper on her mind. Your choice is saved at once, and starting over leaves it selected, for another try.
 - A line shows as said while some panel means it, so a correction can unsay it.
 - Picking another gesture drops the meaning that you'd picked.
 - The ending also names the lines that aren't across, and shows your record for the errand.
+- A deed moves up with its panel. If that's the one that's cut, the deed passes to the panel that takes its place, or to the new last panel if none does. There it's marked "Still done", unless that panel calls for it too.
 
 ## What's proved
 
