@@ -3,6 +3,8 @@
 .errand li { display: flex; gap: 0.45rem; align-items: center; margin: 0; line-height: 1.5 }
 .errand li :global(svg) { flex: none; color: var(--mist) }
 .errand p { margin: 0; color: var(--mist); font-size: 0.8rem }
+.errand header { display: flex; gap: 0.5rem; align-items: baseline; justify-content: space-between }
+.errand header p { color: var(--gold); font: 600 1rem/1.2 var(--serif) }
 .gloss { font: 600 1.05rem var(--serif) }
 .tag { color: var(--gold); font-size: 0.72rem; font-weight: 700; letter-spacing: 0.06em; text-transform: uppercase }
 .errand .said :global(svg) { color: var(--gold) }

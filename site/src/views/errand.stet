@@ -68,10 +68,14 @@ pub view Best() {
 
 // It shows which lines you've said, but never which she understood.
 pub view ErrandLines() {
+  live par = game.errand.par()
   meant = game.walk.meant()
 
   <section class="errand" aria-labelledby="errand-heading">
-    <h2 id="errand-heading" class="eyebrow">"Five lines, in any order"</h2>
+    <header>
+      <h2 id="errand-heading" class="eyebrow">"Five lines, in any order"</h2>
+      <p>"Par is {@par}."</p>
+    </header>
     <ul>
       for line in game.errand.lines() {
         is_said = meant.has(line)

@@ -48,6 +48,21 @@ test "the five lines show what you've said, and not whether she understood" {
   expect tab.texts(css(".said .gloss")) == ["turn it shut", "flying home"]
 }
 
+test "the par stays with the five lines, from the choice of errand to the twelfth panel" {
+  set_time_limit(120s)
+  tab = open_off_script()
+  par = css(".errand header p")
+  expect tab.texts(par) == ["Par is 6."]
+  choose(tab, Errand { repair: :valve, matter: :us, opening: :home })
+  for panel in valve_and_home + valve_and_home {
+    say(tab, [panel])
+    expect tab.texts(par) == ["Par is 10."]
+  }
+
+  tab.click("Go back to panel 3")
+  expect tab.texts(par) == ["Par is 10."]
+}
+
 test "changing only a meaning changes nothing for her" {
   tab = open_off_script()
   say(tab, valve_and_soar)
