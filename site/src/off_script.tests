@@ -182,6 +182,22 @@ test "it fits a phone, from the choice of errand to the ending" {
   expect not tab.overflows_horizontally(css("html"))
 }
 
+test "on a phone, a tab keeps its count of panels on one line" {
+  set_time_limit(120s)
+  tab = open_off_script()
+  tab.resize(390, 800)
+  for _ in 0..2 {
+    say(tab, valve_and_home)
+    heights = tab.bounding_boxes(css(".walk .progress")).map(box => box.height)
+
+    // The other three say "new", which can't break.
+    expect heights == List.filled(4, heights[0])
+    expect not tab.overflows_horizontally(css(".walks, [role=tab]"))
+  }
+
+  expect tab.texts(css(".walk .progress")) == ["new", "new", "new", "12 of 12"]
+}
+
 test "the four tabs fit a phone, even with their longest labels" {
   var walks = List<Text>()
   for story in Story.all {

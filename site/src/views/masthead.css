@@ -23,6 +23,7 @@ h1 em { color: var(--gold) }
   /* Four tabs fit only if their small print can take two lines. */
   .walks :global([role="tab"]) { flex: 1 1 0; align-items: start; min-width: 0 }
   .walk small { white-space: normal }
+  .progress { white-space: nowrap }
 }
 
 @media print {

@@ -25,7 +25,9 @@ pub view Masthead() {
       view label(story) {
         <span class="walk">
           <b>{story.title}</b>
-          <small>"{story.day} · {progress(saves.logbook.walk(story))}"</small>
+          <small>
+            "{story.day} · " <span class="progress">{progress(saves.logbook.walk(story))}</span>
+          </small>
         </span>
       }
     </tabs.Tabs>
