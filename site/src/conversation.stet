@@ -8,7 +8,8 @@ import ./noor
 
 pub const panel_count = 12
 
-// A deed, and the panel that prompted it.
+// A deed, and the panel that prompted it, or the one that stands in for that panel if it's been
+// cut.
 pub data Done { deed: Deed, panel: Size }
 
 pub type Conversation {
@@ -24,9 +25,10 @@ pub type Conversation {
   claim every later in 0..@done.size {
     every earlier in 0..later { @done[earlier].deed != @done[later].deed }
   }
-  // Nothing undoes what she has done, or changes when she did it.
-  claim every method { (old self).done.is_prefix_of(@done) }
-  claim every method { (old self).gestures.size <= @gestures.size }
+  // Nothing undoes what she has done, and only a cut changes which panel it's in.
+  claim every method { (old self).deeds().is_prefix_of(@deeds()) }
+  claim every method except [cut] { (old self).done.is_prefix_of(@done) }
+  claim every method except [cut] { (old self).gestures.size <= @gestures.size }
 
 pub Conversation is Json
 
@@ -108,6 +110,43 @@ pub spec fn Conversation.after_miming(self, panel: Int, gesture: Gesture) -> Con
   var after = self
   _ = after.mime(panel, gesture)
   after
+}
+
+// The only panel can't be cut.
+pub fn Conversation.can_cut(self, panel: Int) -> Bool {
+  claim result == (@gestures.size >= 2 and 0 <= panel < @gestures.size)
+
+  @gestures.size > 1 and @gestures.get(panel) is not none
+}
+
+// Takes a panel out, and has her read the rest afresh. Like any correction, it undoes no deed.
+pub fn Conversation.cut(edit self, panel: Int) {
+  require @can_cut(panel)
+  claim @gestures == (old @gestures).without(panel)
+  claim @opening == old @opening and @corrections == old @corrections + 1
+
+  // A deed moves up with its panel. The cut panel's deeds pass to the one that takes its place, or
+  // else to the last.
+  claim every i, was in old @done {
+    @done[i].deed == was.deed
+      and @done[i].panel
+        == if was.panel > panel or was.panel == @gestures.size { was.panel - 1 } else { was.panel }
+  }
+
+  // She acts on what she now understands, just as she does after a gesture.
+  claim every deed: Deed {
+    @has_done(deed) == ((old self).has_done(deed) or @understood().has(deed.cause))
+  }
+
+  claim every entry in @done[(old @done).size..] { is_first_call_for(entry, @understood()) }
+
+  @gestures.remove(panel)
+  @corrections += 1
+  for edit entry in @done {
+    if entry.panel > panel or entry.panel == @gestures.size { entry.panel -= 1 }
+  }
+
+  act_on(noor.understand(@opening, @gestures), edit @done)
 }
 
 spec fn is_first_call_for(entry: Done, understood: [Meaning]) -> Bool {

@@ -51,3 +51,42 @@ test "after any corrections, she understands what she would have the first time"
     expect fresh.done.all(done => conversation.has_done(done.deed))
   }
 }
+
+test "after a cut she reads the later gestures afresh, and acts on them" {
+  var conversation = mimed(:valve, [:circle, :twist])
+  expect conversation.understood() == [:going_home, :door_key] and conversation.done.is_empty()
+  conversation.cut(0)
+  expect conversation.understood() == [:turn_it] and conversation.corrections == 1
+  expect conversation.done == [Done { deed: :shut_valve, panel: 0 }]
+  expect not conversation.can_cut(0)
+}
+
+test "whichever panel is cut, her deeds stay done, each in a panel that remains" {
+  (cut, valve_panel, alarm_panel) = each((0, 0, 2), (1, 1, 2), (2, 1, 2), (3, 1, 2))
+  var conversation = mimed(:valve, [:flutter, :twist, :soar, :heart])
+  conversation.cut(cut)
+  expect conversation.done == [
+    Done { deed: :shut_valve, panel: valve_panel },
+    Done { deed: :pulled_alarm, panel: alarm_panel },
+  ]
+}
+
+test "after any cuts, it's as if those panels had never been mimed, but for her deeds" (
+  opening: Topic,
+  first_try: List<Gesture>,
+  cuts: List<Panel>,
+) {
+  var remaining: List<Gesture> = first_try[..min(first_try.size, panel_count)]
+  var conversation = mimed(opening, remaining)
+  for panel in cuts {
+    if not conversation.can_cut(panel) { continue }
+    done_before = conversation.deeds()
+    conversation.cut(panel)
+    remaining = remaining[..panel] + remaining[panel + 1..]
+
+    fresh = mimed(opening, remaining)
+    expect conversation.gestures == remaining and conversation.understood() == fresh.understood()
+    expect conversation.deeds()
+      == done_before + fresh.deeds().filter(deed => not done_before.has(deed))
+  }
+}
