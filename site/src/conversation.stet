@@ -149,6 +149,15 @@ pub fn Conversation.cut(edit self, panel: Int) {
   act_on(noor.understand(@opening, @gestures), edit @done)
 }
 
+// What a cut makes of a conversation, for the claims of code that can also see what you meant.
+pub spec fn Conversation.after_cutting(self, panel: Int) -> Conversation {
+  require @can_cut(panel)
+
+  var after = self
+  after.cut(panel)
+  after
+}
+
 spec fn is_first_call_for(entry: Done, understood: [Meaning]) -> Bool {
   understood.get(entry.panel) == entry.deed.cause
     and every earlier in 0..entry.panel { understood[earlier] != entry.deed.cause }

@@ -10,6 +10,7 @@ import ./walk { Place, Walk }
 // The walks are private, so that no other module can put one of its own making in their place.
 pub type Logbook { walks: List<Walk> = [], pub readonly record: Record = Record() }
   claim every pub method except [start_over] { keeps_deeds(old self, self) }
+  claim every pub method except [start_over, cut] { keeps_deeds_in_place(old self, self) }
   // Only going inside touches the record, and no entry is ever lost or made worse.
   claim every method except [go] { @record == old @record }
   claim every method {
@@ -22,8 +23,15 @@ pub type Logbook { walks: List<Walk> = [], pub readonly record: Record = Record(
 
 pub Logbook is Json
 
-// Whatever she had done on any spacewalk is still done, in the same order and the same panels.
+// Whatever she had done on any spacewalk is still done, in the same order.
 pub spec fn keeps_deeds(was: Logbook, now: Logbook) -> Bool {
+  every story: Story {
+    was.walk(story).conversation.deeds().is_prefix_of(now.walk(story).conversation.deeds())
+  }
+}
+
+// Each deed is still in the same panel, too.
+pub spec fn keeps_deeds_in_place(was: Logbook, now: Logbook) -> Bool {
   every story: Story {
     was.walk(story).conversation.done.is_prefix_of(now.walk(story).conversation.done)
   }
@@ -102,6 +110,28 @@ pub fn Logbook.mime(
   has_changed
 }
 
+// Returns false if the panel can't be cut, or the walk is no longer as it was seen.
+pub fn Logbook.cut(edit self, seen: Walk, panel: Int) -> Bool {
+  spec was = (old self).walk(seen.story)
+  claim result == (was == seen and was.can_cut(panel))
+  claim if result {
+    @walk(seen.story).conversation == was.conversation.after_cutting(panel)
+      and @walk(seen.story).meant() == was.meant().without(panel)
+      and @walk(seen.story).corrections() == was.corrections() + 1
+  } else {
+    @walk(seen.story) == was
+  }
+
+  claim @walk(seen.story).place == was.place and @walk(seen.story).errand() == was.errand()
+  claim differs_only_in(seen.story, old self, self)
+
+  var changed = @walk(seen.story)
+  if changed != seen { return false }
+  has_cut = changed.cut(panel)
+  @put(changed)
+  has_cut
+}
+
 // Returns false if it's refused, because the walk is no longer as it was seen.
 pub fn Logbook.go(edit self, seen: Walk, place: Place) -> Bool {
   spec was = (old self).walk(seen.story)
@@ -111,7 +141,7 @@ pub fn Logbook.go(edit self, seen: Walk, place: Place) -> Bool {
   claim @walk(seen.story).place == if result and was.can_leave() { place } else { was.place }
   claim differs_only_in(seen.story, old self, self)
 
-  // Going inside with the errand done records all the panels that were mimed, if that's your
+  // Going inside with the errand done records all the panels that remain, if that's your
   // fewest.
   spec panels = was.conversation.gestures.size
   claim every errand: Errand {

@@ -19,6 +19,26 @@ test "the record counts every panel that was mimed, even after the errand was do
   expect logbook.record.best(monday_errand) == 7
 }
 
+test "a cut that spoils the errand isn't recorded, though its deeds are still done" {
+  var logbook = Logbook()
+  do_errand(edit logbook, monday_errand, valve_and_home)
+  expect logbook.go(logbook.walk(:off_script), :window)
+  expect logbook.cut(logbook.walk(:off_script), each(0..6))
+  expect logbook.go(logbook.walk(:off_script), :inside(none))
+  expect logbook.walk(:off_script).conversation.has_done(:shut_valve)
+  expect logbook.record.best(monday_errand) == 6
+  expect Logbook.read(json.encode(logbook)) == logbook
+}
+
+test "a cut is refused if the panels have moved since they were seen" {
+  var logbook = Logbook()
+  do_errand(edit logbook, monday_errand, valve_and_home)
+  expect logbook.go(logbook.walk(:off_script), :window)
+  seen = logbook.walk(:off_script)
+  expect logbook.cut(seen, 2) and not logbook.cut(seen, 2)
+  expect logbook.walk(:off_script).meant().size == 5
+}
+
 test "a script doesn't go in the record, though it gets the same five lines across" {
   var logbook = Logbook()
   for panel, gesture in solution(:drip) {

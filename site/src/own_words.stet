@@ -7,7 +7,7 @@ pub type OwnWords {
   pub readonly errand: Errand,
   // One for each panel.
   pub readonly meant: List<Meaning> = [],
-  // What you meant in panels that you've since corrected.
+  // What you meant in panels that you've since corrected or cut.
   withdrawn: List<Meaning> = [],
   // The corrections that changed only a meaning. The conversation counts the rest.
   pub readonly rewordings: Size = 0,
@@ -23,7 +23,7 @@ pub fn OwnWords.new(errand: Errand) -> OwnWords {
   OwnWords { errand }
 }
 
-// This counts a panel that has since been corrected.
+// This counts a panel that has since been corrected or cut.
 pub fn OwnWords.has_meant(self, meaning: Meaning) -> Bool {
   @meant.has(meaning) or @withdrawn.has(meaning)
 }
@@ -41,8 +41,22 @@ pub fn OwnWords.mean(edit self, panel: Int, meaning: Meaning) {
   claim @rewordings == old @rewordings
 
   if panel == @meant.size { return @meant.push(meaning) }
-  if not @withdrawn.has(@meant[panel]) { @withdrawn.push(@meant[panel]) }
+  @withdraw(@meant[panel])
   @meant[panel] = meaning
+}
+
+// Drops the meaning of a panel that's been cut. You did still mean it once.
+pub fn OwnWords.cut(edit self, panel: Int) {
+  require 0 <= panel < @meant.size
+  claim @meant == (old @meant).without(panel) and @rewordings == old @rewordings
+  claim every meaning: Meaning { @has_meant(meaning) == (old self).has_meant(meaning) }
+
+  @withdraw(@meant[panel])
+  @meant.remove(panel)
+}
+
+fn OwnWords.withdraw(edit self, meaning: Meaning) {
+  if not @withdrawn.has(meaning) { @withdrawn.push(meaning) }
 }
 
 // Corrects just the meaning of a panel. Returns false if that would change nothing.

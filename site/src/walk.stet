@@ -30,15 +30,19 @@ pub type Walk {
   // You can't leave the window, and learn her side, until you've mimed enough.
   claim @place == :window or is_long_enough(@story, @conversation)
   claim every method { @story == old @story }
-  // Nothing but a gesture gets through the glass, though you choose her topic before the first.
-  claim every method except [mime, choose] { @conversation == old @conversation }
-  claim every method except [mime, choose] { @own_words == old @own_words }
+  // Only a gesture or a cut gets through the glass, though you choose her topic before the first.
+  claim every method except [mime, cut, choose] { @conversation == old @conversation }
+  claim every method except [mime, cut, choose] { @own_words == old @own_words }
   // The first mime fixes the errand.
   claim every method {
     (old self).conversation.gestures.is_empty() or @errand() == (old self).errand()
   }
-  // No change to a walk undoes anything that she has done.
+  // No change to a walk undoes anything that she has done, and only a cut moves it to another
+  // panel.
   claim every method {
+    (old self).conversation.deeds().is_prefix_of(@conversation.deeds())
+  }
+  claim every method except [cut] {
     (old self).conversation.done.is_prefix_of(@conversation.done)
   }
 
@@ -185,6 +189,39 @@ pub fn Walk.mime(edit self, panel: Int, gesture: Gesture, meaning: Meaning? = no
   }
 
   has_mimed
+}
+
+// A script has a line for each panel, so none of those can be cut.
+pub fn Walk.can_cut(self, panel: Int) -> Bool {
+  spec panels = @conversation.gestures.size
+  claim result
+    == (@story == :off_script and @place == :window and panels >= 2 and 0 <= panel < panels)
+
+  @own_words is not none and @place == :window and @conversation.can_cut(panel)
+}
+
+// Returns false if the panel can't be cut.
+pub fn Walk.cut(edit self, panel: Int) -> Bool {
+  claim result == (old self).can_cut(panel)
+  claim if not result { identical(self, old self) }
+  claim @place == old @place and @errand() == (old self).errand()
+
+  // What she makes of a cut owes nothing to what you meant, in that panel or any other.
+  claim if result { @conversation == (old @conversation).after_cutting(panel) }
+
+  // The later gestures and their meanings move up together, and it's one correction.
+  claim if result {
+    @conversation.gestures == (old @conversation).gestures.without(panel)
+      and @meant() == (old self).meant().without(panel)
+      and @corrections() == (old self).corrections() + 1
+  }
+
+  claim every deed: Deed { @has_asked_for(deed) == (old self).has_asked_for(deed) }
+
+  if not @can_cut(panel) { return false }
+  @conversation.cut(panel)
+  if edit @own_words is some(words) { words.cut(panel) }
+  true
 }
 
 pub fn Walk.can_leave(self) -> Bool {

@@ -59,3 +59,23 @@ test "off script, you can leave after any panel, and come back for more" {
 
   expect not walk.mime(12, :thumb, meaning: :delicious)
 }
+
+test "a cut takes the meaning with the gesture, though you did still ask for its deed" {
+  var walk = Walk(:off_script)
+  expect walk.mime(0, :twist, meaning: :soup) and walk.mime(1, :point, meaning: :rockets)
+  expect walk.cut(0) and walk.corrections() == 1
+  expect walk.conversation.gestures == [:point] and walk.meant() == [:rockets]
+  expect walk.conversation.has_done(:heated_soup) and walk.has_asked_for(:heated_soup)
+}
+
+test "there's no cutting a script, the only panel or one that isn't there, or from the hatch" {
+  var scripted = walked(:drip, solution(:drip))
+  expect not scripted.cut(3) and scripted == walked(:drip, solution(:drip))
+
+  var walk = Walk(:off_script)
+  expect not walk.cut(0)
+  expect walk.mime(0, :thumb, meaning: :delicious) and not walk.cut(0)
+  expect walk.mime(1, :thumb, meaning: :delicious) and not walk.cut(2) and not walk.cut(-1)
+  walk.go(:hatch)
+  expect not walk.cut(1) and walk.meant().size == 2 and walk.corrections() == 0
+}
