@@ -25,9 +25,10 @@ claim before Logbook.mime(_, seen, panel, gesture, meaning) {
   game.pick returned some((seen.story, panel, gesture, meaning))
 }
 
-// No handler goes around saves.stet, to write to storage or to show Noor a gesture.
+// No handler goes around saves.stet, to write to storage, to show Noor a gesture or to cut one.
 claim never uses Storage.set except [
   saves.mime,
+  saves.cut,
   saves.go,
   saves.choose,
   saves.start_over,
@@ -35,6 +36,7 @@ claim never uses Storage.set except [
 ]
 
 claim never uses Conversation.mime except [saves.mime]
+claim never uses Conversation.cut except [saves.cut]
 
 view Page() {
   <div class="page dark" on.keydown.escape={if game.revisiting is not none { game.carry_on() }}>

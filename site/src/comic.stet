@@ -6,7 +6,7 @@ import ./gestures { Gesture }
 import ./meanings { Meaning }
 import ./replies { Reply, reply_to }
 
-// A deed is left over if a correction has since changed the reading that prompted it.
+// A deed is left over if a correction has since changed or cut the reading that prompted it.
 pub data Prompted { key deed: Deed, is_left_over: Bool }
 
 // `cabin` has the deeds that this panel and the earlier ones prompted.
@@ -63,7 +63,7 @@ pub fn panels(meant: [Meaning], conversation: Conversation) -> List<Panel> {
 }
 
 // No run of gestures and corrections rubs a deed out of a panel's picture, or takes away its
-// caption. What's required here is what every method of a Conversation keeps.
+// caption. What's required here is what every method of a Conversation keeps, but for a cut.
 pub proof fn deeds_stay_drawn(
   was_meant: [Meaning],
   before: Conversation,
@@ -85,7 +85,7 @@ pub proof fn deeds_stay_drawn(
 
 // What can be seen to follow from a correction: the later panels that she now answers differently,
 // and what she goes on to do about them.
-pub data Rethink { panels: List<Int> = [], deeds: List<Deed> = [] }
+pub data Rethink { panels: List<Int> = [], deeds: List<Deed> = [], follows_cut: Bool = false }
 
 pub fn rethink(corrected: Int, before: Conversation, after: Conversation) -> Rethink {
   require corrected >= 0
@@ -108,9 +108,33 @@ pub fn rethink(corrected: Int, before: Conversation, after: Conversation) -> Ret
   seen
 }
 
+// The panels have their new numbers. The stage goes on to the last panel, and captions its deeds
+// already.
+pub fn rethink_after_cut(cut: Int, before: Conversation, after: Conversation) -> Rethink {
+  require cut >= 0
+  claim every panel: Int {
+    result.panels.has(panel)
+      == (cut <= panel < after.gestures.size
+        and before.understood()[panel + 1] != after.understood()[panel])
+  }
+
+  (was, now) = (before.understood(), after.understood())
+  var seen = Rethink { follows_cut: true }
+  for panel in cut..now.size {
+    if now[panel] != was[panel + 1] { seen.panels.push(panel) }
+  }
+
+  for done in after.done[before.done.size..] {
+    if done.panel != now.size - 1 { seen.deeds.push(done.deed) }
+  }
+
+  seen
+}
+
 pub fn Rethink.summary(self) -> Text {
   numbers = @panels.map(panel => "{panel + 1}")
   match numbers {
+    [] if @follows_cut => "With that panel cut, nothing else looks any different to her."
     [] => "Nothing after this panel looks any different to her."
     [only] => "She thinks again, and sees panel {only} differently."
     else => {

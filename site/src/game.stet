@@ -18,7 +18,7 @@ pub live is_off_script = @story.script is none
 // The earlier panel that you've gone back to.
 pub var revisiting: Int? = none
 
-// The panel that you last mimed, and what she made of it if it was a correction.
+// The panel that you last mimed, and what she made of your last move if it was a correction.
 var just_mimed: Int? = none
 pub var rethink: Rethink? = none
 
@@ -58,6 +58,7 @@ pub live picked_meaning: Meaning? = if @rehearsing is none and @revisiting is no
 }
 
 pub live is_ready = @rehearsing is not none and (@intending is not none or not @is_off_script)
+pub live can_cut = @revisiting is some(panel) and @walk.can_cut(panel)
 
 // Picking what a panel already has isn't a correction, so there's nothing to rehearse.
 pub fn rehearse(gesture: Gesture) {
@@ -101,6 +102,15 @@ pub fn mime() {
   (chosen, panel, gesture, meaning) = pick() else return
   @rethink = saves.mime(chosen, panel, gesture, meaning)
   reset_chooser()
+  if @place == :window { show_stage() } else { show_place() }
+}
+
+// Cuts the panel that you've gone back to, and returns to the end of the conversation.
+pub fn cut() {
+  panel = @revisiting else return
+  rethought = saves.cut(@story, panel)
+  forget_choices()
+  @rethink = rethought
   if @place == :window { show_stage() } else { show_place() }
 }
 

@@ -72,6 +72,11 @@ pub fn resay(tab: BrowserTab, panel: Int, gesture: Gesture, meaning: Meaning) {
   tab.click("Correct it")
 }
 
+pub fn cut_panel(tab: BrowserTab, panel: Int) {
+  tab.click("Go back to panel {panel}")
+  tab.click("Cut this panel")
+}
+
 // The valve and going home, in par, with supper on her mind.
 pub const valve_and_home: List<Said> = [
   (:point, :that_valve), (:flutter, :dripping), (:twist, :turn_it), (:circle, :going_home),

@@ -44,6 +44,16 @@ pub fn mime(story: Story, panel: Int, gesture: Gesture, meaning: Meaning?) -> Re
   comic.rethink(panel, seen.conversation, @logbook.walk(story).conversation)
 }
 
+// Returns what she made of it, unless it was refused.
+pub fn cut(story: Story, panel: Int) -> Rethink? {
+  proved require story == game.story and game.revisiting == panel
+
+  seen = @logbook.walk(story)
+  has_cut = @saved.change(newest => newest.cut(seen, panel))
+  if not has_cut { return none }
+  comic.rethink_after_cut(panel, seen.conversation, @logbook.walk(story).conversation)
+}
+
 // Returns false if another tab turns out to have changed the walk.
 pub fn go(story: Story, place: Place) -> Bool {
   seen = @logbook.walk(story)

@@ -46,7 +46,7 @@ li.intended { border-color: var(--gold); background: var(--gold); color: var(--i
 .meaning:has(:checked), .meaning:has(:checked) small { border-color: var(--gold); background: var(--gold); color: var(--ink) }
 
 footer { display: flex; gap: 0.5rem; flex-wrap: wrap; justify-content: end; margin: 0; padding: 0; border: 0 }
-footer .ghost, footer .leave { margin-right: auto }
+footer .ghost, footer .leave, footer .cut { margin-right: auto }
 footer .primary { flex: 1 1 5rem; max-width: 12rem; font-weight: 700 }
 
 @media (prefers-reduced-motion: reduce) {

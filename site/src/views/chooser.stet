@@ -59,6 +59,8 @@ view Buttons(is_correction: Bool) {
       </button>
     } else if game.walk.can_leave() and not is_correction {
       <button type="button" class="leave" on.click={game.go(:hatch)}>"Go to the hatch"</button>
+    } else if game.can_cut {
+      <button type="button" class="cut" on.click={game.cut()}>"Cut this panel"</button>
     }
     if is_correction {
       <button type="button" on.click={game.carry_on()}>"Leave it"</button>
