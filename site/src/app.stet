@@ -45,7 +45,8 @@ view Page() {
       <tabs.Panel id="walks">
         match game.place {
           :window => <AtTheWindow key={game.story}/>
-          :hatch => <Hatch key={game.story}/>
+          // Another tab may cut the panel that you suspect.
+          :hatch => <Hatch key={(game.story, game.panels.size)}/>
           :inside(guess) => <Ending key={game.story} guess={guess}/>
         }
       </tabs.Panel>

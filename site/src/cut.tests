@@ -2,8 +2,8 @@
 import test_tabs { BrowserTab, css, open_tab, role }
 import ./errands { Errand }
 import ./helpers {
-  Said, choose, cut_panel, finish, gestures_in_strip, marks_on_stage, open_off_script, play, resay,
-  say, valve_and_home,
+  Said, choose, cut_panel, finish, gestures_in_strip, marks_in, marks_on_stage, open_off_script,
+  play, resay, say, valve_and_home,
 }
 import ./replies { reply_to }
 
@@ -124,4 +124,109 @@ test "a scripted spacewalk offers no cut" {
     tab.click("Go back to panel {panel}")
     expect tab.is_visible("Back at panel {panel}") and not tab.is_visible("Cut this panel")
   }
+}
+
+test "a deed outlasts its panel, in the one that takes its place or else in the last" {
+  set_time_limit(120s)
+  tab = open_off_script()
+  say(tab, valve_and_home[..5])
+  still_shut = "Still done She cranks the red valve shut, and tags it."
+  cut_panel(tab, 3)
+  expect tab.texts(css(".strip li:nth-child(3) .deed")) == [still_shut]
+  expect marks_in(tab, ".strip li:nth-child(2)").is_empty()
+
+  cut_panel(tab, 4)
+  tab.reload()
+  expect tab.texts(css(".strip li:nth-child(3) .deed"))
+    == [still_shut, "Still done She rings Friday on the calendar, in ink."]
+  expect marks_in(tab, ".strip li:nth-child(3)") == [:shut_valve, :inked_calendar]
+  expect marks_on_stage(tab) == [:shut_valve, :inked_calendar]
+
+  go_inside(tab)
+  expect score(tab) == ["Done", "1 of 3 lines", "3 of 3 panels", "2"]
+  expect tab.is_visible("Not across: “turn it shut”, “on Friday”, “I'll miss you”")
+  expect tab.texts(css(".aftermath li"))
+    == ["She cranks the red valve shut, and tags it.", "She rings Friday on the calendar, in ink."]
+}
+
+test "the stage tells of a deed that a cut prompts in an earlier panel than the last" {
+  tab = open_off_script()
+  say(tab, [
+    (:point, :that_valve), (:circle, :going_home), (:twist, :turn_it), (:thumb, :all_fixed),
+  ])
+  cut_panel(tab, 2)
+  expect tab.texts(css(".rethink")) == [
+    "She thinks again, and sees panels 2 and 3 differently. She cranks the red valve shut, and tags it.",
+  ]
+}
+
+test "a tab that missed a cut doesn't cut the panel that has moved into that place" {
+  tab = open_off_script()
+  say(tab, valve_and_home[..3])
+  seen = tab.stored(:unsent, "logbook")
+  cut_panel(tab, 2)
+  newest = tab.stored(:unsent, "logbook")
+  tab.store(:unsent, "logbook", seen)
+  tab.store(:unsent, "logbook", newest, is_heard: false)
+  cut_panel(tab, 2)
+  expect tab.stored(:unsent, "logbook") == newest and gestures_in_strip(tab) == ["Point", "Twist"]
+  expect tab.count(css(".rethink")) == 0
+  expect_choosing(tab, 3)
+}
+
+test "a tab that's back at a panel leaves it when another tab cuts it" {
+  tab = open_off_script()
+  say(tab, valve_and_home[..3])
+  other = open_tab("/")
+  other.click("Go back to panel 3")
+  cut_panel(tab, 3)
+  expect_choosing(other, 3)
+}
+
+test "a tab at the hatch that missed a cut can't guess a panel that's gone" {
+  tab = open_off_script()
+  say(tab, valve_and_home[..3])
+  tab.click("Go to the hatch")
+  seen = tab.stored(:unsent, "logbook")
+  tab.click("Back to the window")
+  cut_panel(tab, 3)
+  tab.click("Go to the hatch")
+  newest = tab.stored(:unsent, "logbook")
+  tab.store(:unsent, "logbook", seen)
+  tab.store(:unsent, "logbook", newest, is_heard: false)
+  tab.click("Suspect panel 3")
+  tab.click("It was panel 3")
+  expect gestures_in_strip(tab) == ["Point", "Flutter"] and tab.is_disabled("Pick a panel")
+}
+
+test "a panel can be cut with the keyboard alone, and Enter in the chooser doesn't cut it" {
+  tab = open_off_script()
+  say(tab, valve_and_home[..3])
+  tab.press_in("Panel 2: Flutter", "enter")
+  tab.press("tab")
+  tab.press("enter")
+  expect tab.is_focused(role(:radio, "Flutter")) and tab.is_visible("Back at panel 2")
+  tab.press("tab")
+  tab.press("tab")
+  expect tab.is_focused("Cut this panel")
+  tab.press(each("enter", "space"))
+  expect gestures_in_strip(tab) == ["Point", "Twist"] and tab.is_focused(css("#stage"))
+}
+
+test "on a phone, the cut and the par are on the screen, and a double click cuts one panel" {
+  set_time_limit(120s)
+  tab = open_off_script()
+  tab.resize(390, 800)
+  say(tab, valve_and_home[..3])
+  tab.click("Go back to panel 2")
+  boxes = tab.bounding_boxes(css(".chooser button, .errand header p"))
+  expect boxes.size == 4 and not tab.overflows_horizontally(css("html"))
+  for box in boxes {
+    expect box.x >= 0.0 and box.x + box.width <= 390.0
+    expect box.y >= 0.0 and box.y + box.height <= 800.0
+  }
+
+  tab.double_click("Cut this panel")
+  expect gestures_in_strip(tab) == ["Point", "Twist"]
+  expect_choosing(tab, 3)
 }
