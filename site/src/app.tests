@@ -91,6 +91,7 @@ test "the help explains Off Script, and opens at its top on a phone" {
   tab.click("How to play")
   expect tab.has_text(css(".help"), "A line is across if")
     and tab.has_text(css(".help"), "Try for par")
+  expect tab.has_text(css(".help"), "Go back to it, and choose “Cut this panel”.")
   expect tab.bounding_box(css(".help h2")).y >= 0.0
   tab.click("Got it")
   expect tab.count(css(".help")) == 0

@@ -49,12 +49,16 @@ pub view Help(on.close) {
         "Each counts as one correction. A new meaning alone changes nothing for her."
       </li>
       <li>
+        <b>"Cut a wasted panel. "</b>
+        "Go back to it, and choose “Cut this panel”. The later panels move up, and she reads them afresh, but whatever she has physically done stays done. A cut counts as one correction, and frees a panel to use again. You can't cut your only panel."
+      </li>
+      <li>
         <b>"Go to the hatch after any panel. "</b>
         "You can come back out to correct panels or add more, up to twelve."
       </li>
       <li>
         <b>"Get all five across. "</b>
-        "A line is across if, in some panel, you meant it and she understood it. The repair goes by what she did, and the last scene by how much of the personal matter reached her. You never asked for a deed unless you've meant it, even in a panel since corrected."
+        "A line is across if, in some panel, you meant it and she understood it. The repair goes by what she did, and the last scene by how much of the personal matter reached her. You never asked for a deed unless you've meant it, even in a panel since corrected or cut."
       </li>
       <li>
         <b>"See what would have worked. "</b>
@@ -62,7 +66,7 @@ pub view Help(on.close) {
       </li>
       <li>
         <b>"Try for par, "</b>
-        "the fewest panels that can do the errand. Every panel that you mime counts. Go inside with it done, and your fewest goes in the record, which outlasts reloads and starting over. You'll see it as you choose your next errand."
+        "the fewest panels that can do the errand. Every panel counts, unless you cut it. Go inside with it done, and your fewest goes in the record, which outlasts reloads and starting over. You'll see it as you choose your next errand."
       </li>
     </ul>
     <button class="primary" on.click={on.close()}>"Got it"</button>
