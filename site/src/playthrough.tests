@@ -6,7 +6,8 @@ import ./deeds { Deed }
 import ./errands { Errand }
 import ./gestures { Gesture }
 import ./helpers {
-  choose, correct, finish, gestures_in_strip, open_story, play, resay, say, solution, story_of,
+  choose, correct, cut_panel, finish, gestures_in_strip, open_story, play, resay, say, solution,
+  story_of,
 }
 import ./meanings { Meaning, Topic }
 import ./noor { reading }
@@ -332,6 +333,26 @@ fn say_at(tab: BrowserTab, edit model: Model, panel: Int, gesture: Gesture, mean
   model.act()
 }
 
+fn cut_at(tab: BrowserTab, edit model: Model, panel: Int) {
+  cut_panel(tab, panel + 1)
+  var was_understood = model.understood()
+  was_understood.remove(panel)
+  model.gestures.remove(panel)
+  model.said.remove(panel)
+  model.corrections += 1
+
+  // A deed's panel is now the one with as many remaining panels before it, or else the last.
+  last = model.gestures.size - 1
+  model.done =
+    model.done.map(((deed, at)) => (deed, min(if at > panel { at - 1 } else { at }, last)))
+  model.act()
+
+  understood = model.understood()
+  changed = List.filled_by(last + 1, i => i).filter(i => understood[i] != was_understood[i])
+  expect tab.texts(css(".strip .rethought .panel-number")) == changed.map(i => "{i + 1}")
+  expect_answers(tab, model, last)
+}
+
 fn expect_errand_ending(tab: BrowserTab, model: Model, fewest: Int?) {
   expect_ending(tab, model)
   matter = model.errand.matter
@@ -386,4 +407,41 @@ test "off script, two tabs agree with the model" {
     finish(other, [])
     expect_errand_ending(tab, model, fewest)
   }
+}
+
+// Each game fills all twelve panels, with the errand's route and then wasted ones, and cuts them in
+// an order of its own until one is left.
+test "off script, two tabs agree with the model through any cuts" {
+  set_time_limit(240s)
+  game = each(0..4)
+  var rng = random.new(game)
+  tabs = [open_tab("/"), open_tab("/")]
+  for tab in tabs { open_story(tab, "Off Script") }
+  var model = Model { script: none, errand: errands.all[rng.below(63)] }
+  choose(tabs[0], model.errand)
+  var gestures = model.errand.route()
+  par = gestures.size
+  while gestures.size < 12 { gestures.push(Gesture.all[rng.below(12)]) }
+  var topic = model.errand.opening
+  for panel, gesture in gestures {
+    say_at(tabs[0], edit model, panel, gesture, reading(gesture, topic))
+    topic = reading(gesture, topic).topic
+  }
+
+  var fewest: Int? = none
+  while model.gestures.size > 1 {
+    (tab, other) = if rng.below(2) == 0 { (tabs[0], tabs[1]) } else { (tabs[1], tabs[0]) }
+
+    // Half of the games cut the wasted panels first, and so get down to par.
+    spared = if game % 2 == 0 and model.gestures.size > par { par } else { 0 }
+    cut_at(tab, edit model, spared + rng.below(model.gestures.size - spared))
+    expect_page(other, model)
+    finish(other, [])
+    if model.is_errand_done() { fewest = model.gestures.size }
+    expect_errand_ending(tab, model, fewest)
+    tab.click("Back to the window")
+  }
+
+  expect (fewest else par) >= par
+  if game % 2 == 0 { expect fewest == par }
 }
