@@ -25,6 +25,9 @@ claim before Logbook.mime(_, seen, panel, gesture, meaning) {
   game.pick returned some((seen.story, panel, gesture, meaning))
 }
 
+// The only panel that's ever cut is the one that the player has gone back to.
+claim before Logbook.cut(_, seen, panel) { game.panel_to_cut returned some((seen.story, panel)) }
+
 // No handler goes around saves.stet, to write to storage, to show Noor a gesture or to cut one.
 claim never uses Storage.set except [
   saves.mime,

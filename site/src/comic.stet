@@ -1,6 +1,6 @@
 // The conversation as you see it from outside. A panel shows how Noor looked and what she did, but
 // never what she understood.
-import ./conversation { Conversation }
+import ./conversation { Conversation, carries_deeds_over }
 import ./deeds { Deed }
 import ./gestures { Gesture }
 import ./meanings { Meaning }
@@ -80,6 +80,28 @@ pub proof fn deeds_stay_drawn(
 
   claim every i, panel in panels(was_meant, before) {
     every caption in panel.prompted { now[i].prompted.any(entry => entry.deed == caption.deed) }
+  }
+}
+
+// Nor does a cut rub a deed out of the picture of any panel that remains, or leave one without a
+// caption. What's required here is what `Conversation.cut` claims.
+pub proof fn deeds_outlast_a_cut(
+  meant: [Meaning],
+  before: Conversation,
+  cut: Int,
+  after: Conversation,
+) {
+  require meant.size >= before.gestures.size and before.can_cut(cut)
+  require after.gestures == before.gestures.without(cut) and carries_deeds_over(cut, before, after)
+
+  spec was = panels(meant, before)
+  spec now = panels(meant.without(cut), after)
+  claim every i, panel in now {
+    every deed in was[if i < cut { i } else { i + 1 }].cabin { panel.cabin.has(deed) }
+  }
+
+  claim every i, done in before.done {
+    now[after.done[i].panel].prompted.any(entry => entry.deed == done.deed)
   }
 }
 

@@ -124,14 +124,7 @@ pub fn Conversation.cut(edit self, panel: Int) {
   require @can_cut(panel)
   claim @gestures == (old @gestures).without(panel)
   claim @opening == old @opening and @corrections == old @corrections + 1
-
-  // A deed moves up with its panel. The cut panel's deeds pass to the one that takes its place, or
-  // else to the last.
-  claim every i, was in old @done {
-    @done[i].deed == was.deed
-      and @done[i].panel
-        == if was.panel > panel or was.panel == @gestures.size { was.panel - 1 } else { was.panel }
-  }
+  claim carries_deeds_over(panel, old self, self)
 
   // She acts on what she now understands, just as she does after a gesture.
   claim every deed: Deed {
@@ -147,6 +140,16 @@ pub fn Conversation.cut(edit self, panel: Int) {
   }
 
   act_on(noor.understand(@opening, @gestures), edit @done)
+}
+
+// A deed moves up with its panel. The cut panel's deeds pass to the one that takes its place, or
+// else to the last.
+pub spec fn carries_deeds_over(cut: Int, before: Conversation, after: Conversation) -> Bool {
+  before.done.size <= after.done.size and every i, was in before.done {
+    after.done[i].deed == was.deed
+      and after.done[i].panel
+        == min(if was.panel > cut { was.panel - 1 } else { was.panel }, after.gestures.size - 1)
+  }
 }
 
 // What a cut makes of a conversation, for the claims of code that can also see what you meant.

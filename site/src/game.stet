@@ -105,10 +105,18 @@ pub fn mime() {
   if @place == :window { show_stage() } else { show_place() }
 }
 
-// Cuts the panel that you've gone back to, and returns to the end of the conversation.
+// The story that you're on, and the panel that you've gone back to.
+pub fn panel_to_cut() -> (Story, Int)? {
+  claim (result is none) == (@revisiting is none)
+  claim if result is some((story, panel)) { @story == story and @revisiting == panel }
+
+  (@story, try @revisiting)
+}
+
+// Cuts that panel, and returns to the end of the conversation.
 pub fn cut() {
-  panel = @revisiting else return
-  rethought = saves.cut(@story, panel)
+  (chosen, panel) = panel_to_cut() else return
+  rethought = saves.cut(chosen, panel)
   forget_choices()
   @rethink = rethought
   if @place == :window { show_stage() } else { show_place() }

@@ -20,6 +20,14 @@ pub type Logbook { walks: List<Walk> = [], pub readonly record: Record = Record(
       }
     }
   }
+  // No errand is ever recorded in fewer panels than its par.
+  claim every method {
+    every errand: Errand {
+      if @record.best(errand) is some(now) and (old @record).best(errand) != now {
+        now >= errand.par()
+      }
+    }
+  }
 
 pub Logbook is Json
 
@@ -157,6 +165,7 @@ pub fn Logbook.go(edit self, seen: Walk, place: Place) -> Bool {
   if changed != seen { return false }
   changed.go(place)
   if place is :inside(_) and seen.has_done_errand() {
+    proof errands.par_is_fewest(seen.errand(), seen.meant(), seen.conversation)
     @record.note(seen.errand(), seen.conversation.gestures.size)
   }
 
