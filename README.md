@@ -3,7 +3,7 @@
 A comic that you mime. The radio is dead, you're outside the airlock, and you have twelve lines to get across to Noor: a small repair, and a large personal matter. You have a dozen gestures. Each has several meanings, and she takes the one that fits what she thinks you're talking about.
 
 1. Pick a gesture to see what it can mean, then mime it and watch her answer.
-2. If an answer looks a little off, go back to any panel and mime it differently.
+2. If an answer looks a little off, go back to any panel and mime it differently. In Off Script, you can also cut it.
 3. At the hatch, guess where your two versions of the conversation parted. Inside, read them side by side.
 
 Three spacewalks have their lines written for you. On the fourth, Off Script, you choose an errand and find your own way to say it. Each is kept in your browser. The page is written in Stet, whose pages are experimental, and it has been tried only in Chromium.
@@ -55,7 +55,7 @@ Where the brief was silent, these were decided:
 
 **The ending** counts each of the matter's three lines once, and takes its last scene from the spacewalk with that matter. "The repair" goes by her deeds. Where no one gesture would have got the parting's line across, it suggests a shortest run that would. A deed was never asked for unless you've meant its cause on this spacewalk, even in a panel since corrected or cut.
 
-**The record** has your fewest panels for each errand that you've gone inside with done, counting all that remain. It's never under par, and it outlasts reloads and starting over.
+**The record** has your fewest panels for each errand that you've gone inside with done, counting all that remain. None is recorded under par. It outlasts reloads and starting over.
 
 Where the tickets were silent, these were decided:
 
@@ -67,7 +67,7 @@ Where the tickets were silent, these were decided:
 
 ## What's proved
 
-These hold for all four spacewalks, and every run of gestures and corrections. They're about calls that return, so they don't say that the page never panics.
+These hold for all four spacewalks, and every run of gestures, corrections and cuts. They're about calls that return, so they don't say that the page never panics.
 
 **Your intent doesn't reach her.**
 
@@ -78,13 +78,20 @@ These hold for all four spacewalks, and every run of gestures and corrections. T
 
 **A correction makes her reconsider, and undoes nothing.**
 
-- A correction replaces just that panel's gesture. Her readings of the earlier panels stay as they were, and the rest are read again. The panels that are listed as reconsidered are just the later ones whose reading changed.
+- A correction that isn't a cut replaces just that panel's gesture. Her readings of the earlier panels stay as they were, and the rest are read again. The panels that are listed as reconsidered are just the later ones whose reading changed.
 - A new gesture, a new meaning or both counts as one correction.
 - No change to a conversation removes or alters a deed, or does one twice. After each gesture or correction, she has done just what she had done before, plus what she now understands to be called for.
-- A deed belongs to the first panel that called for it when she did it. The strip is given it as that panel's caption, and for the picture of that panel and every later one. No correction takes it out of either.
+- A deed belongs to the first panel that called for it when she did it. The strip is given it as that panel's caption, and for the picture of that panel and every later one. No correction takes it out of either, though a cut can move it, as below.
 - Starting over is the only one of the logbook's changes that loses a deed, and the page makes it only after a yes to the question about starting that spacewalk over. A change to one spacewalk leaves the others as they were.
-- The logbook refuses a gesture, a choice of errand or a change of place if the spacewalk is no longer as you saw it, so no gesture is replaced unseen.
-- The page writes to storage only by way of the five functions in saves.stet, and no handler asks for a blank logbook.
+- The logbook refuses a gesture, a cut, a choice of errand or a change of place if the spacewalk is no longer as you saw it, so no gesture is replaced or cut unseen.
+- The page writes to storage only by way of the six functions in saves.stet, and no handler asks for a blank logbook.
+
+**A cut takes out one panel, and no deed.**
+
+- The logbook is asked to cut only the panel that you've gone back to, and no other handler can cut. It does so just when you're at Off Script's window, the panel is there and isn't the only one, and the spacewalk is as you saw it.
+- The other panels keep their gestures and meanings, in order, and it counts as one correction. What she makes of it owes nothing to what you meant.
+- The panels that are listed as reconsidered are just the later ones whose reading changed, under their new numbers.
+- Each deed moves up with its panel, or passes from the cut panel as the rules above say. The strip is still given its caption, and it stays in the picture of every remaining panel that had it.
 
 **The transcripts match.**
 
@@ -98,14 +105,14 @@ These hold for all four spacewalks, and every run of gestures and corrections. T
 - No errand is ever done in fewer panels than its par, and there's a way to do it in par with no misreading. That the search finds a par at all is tested, for each of the 63.
 - A run that's suggested for the parting gets its line across, and no shorter one does. That there always is one is tested, for every topic and meaning.
 - A line is across just when you meant it and she understood it in the same panel, and the errand is done just when all five are. The count of the matter's lines and the choice of last scene follow the rules above.
-- A deed counts as asked for from when you first mean its cause, whatever you correct afterward.
+- A deed counts as asked for from when you first mean its cause, whatever you correct or cut afterward.
 - Once a panel is mimed, only starting over lets the errand change.
-- Going inside with the errand done records the panels that were mimed, if that's your fewest for it. None of the logbook's other changes touches the record, and none loses an entry or makes it worse.
+- Going inside with the errand done records the panels that remain, if that's your fewest for it, and that's never fewer than its par. None of the logbook's other changes touches the record, and none loses an entry or makes it worse.
 
 ### Where the proofs stop
 
 - **At the markup.** No claim says what a view draws. The live values in game.stet, which hand the rules' answers to the views, have no claims either.
-- **At the pick.** "Picked" means what game.stet holds when it mimes. No claim says which gesture, meaning or errand a control picks, or stops a handler from changing the pick first.
+- **At the pick.** "Picked" means what game.stet holds when it mimes or cuts. No claim says which gesture, meaning, panel or errand a control picks, or stops a handler from changing the pick first.
 - **Inside saves.stet.** No claim says that a save is kept or read back, or that an older copy isn't written over it. Nor does one cover which spacewalk is passed as the one that you saw, or which two conversations are compared to find the reconsidered panels.
 - **At the tables.** Her readings, her replies, the cause of each deed and the lines of each errand are taken as written.
 
@@ -119,11 +126,12 @@ The logbook is in the storage area that outlasts a crash. Where that has no read
 
 ## What's only tested
 
-- All that the page draws and says: the stage, the strip, the marks that her deeds leave, the chart, the printed transcripts, the score, the verdict on your guess, the five lines, the counts of errands done and at par, and whether a script's personal matter was missed or partly understood.
-- That the page follows the three rules from the click to the picture. playthrough.tests compares it with a plain model for every gesture in every panel of each script's solution, and in ten shuffled games in two tabs, four of them off script. off_script.tests plays the ticket's cases.
+- All that the page draws and says: the stage, the strip, the marks that her deeds leave, the chart, the printed transcripts, the score, the verdict on your guess, the five lines and their par, when a cut is offered and where it leaves you, the counts of errands done and at par, and whether a script's personal matter was missed or partly understood.
+- That the page follows the three rules from the click to the picture. playthrough.tests compares it with a plain model for every gesture in every panel of each script's solution, and in fourteen shuffled games in two tabs. Eight are off script, and four of those cut twelve panels down to one. off_script.tests and cut.tests play the tickets' cases.
 - That deeds survive a reload, a killed browser, an upgrade, damage to another spacewalk, a second tab, and a tab that missed another's save. If the browser won't save, the game goes on, but a reload loses what wasn't saved.
 - That the record survives a reload, and damage to a spacewalk or to another entry. That older saves open.
-- That Off Script and the chart fit a phone 390 wide, and that deeds at the window have one color.
+- That a cut survives a reload, reaches a second tab, and can be made by keyboard.
+- That Off Script and the chart fit a phone 390 wide, where a tab's count of panels stays on one line, and that deeds at the window have one color.
 - That each script has at least three lines where a fair gesture is misread.
 - That over a third of each deed's mark is in sight, in each of her stances and each ending.
 - That the transcripts stay whole, level and side by side on paper. The test breaks two endings, of twelve lines and of five, into columns of 128 sizes, which Chromium does as it does sheets.
@@ -150,6 +158,6 @@ The page uses Stet's look, tabs, dialogs and icons. It leaves out these parts:
 - **extra/data_table,** since the transcripts are two lists that mustn't be sorted or filtered, and that stay side by side on a phone.
 - **extra/diff_view,** since the two versions differ by whole meanings, and not by edited words.
 - **widgets/combobox,** since an errand's three choices have at most seven options each, which suits plain selects.
-- **extra/undo,** since a correction is no undo.
+- **extra/undo,** since neither a correction nor a cut is an undo.
 - **Toasts and tooltips,** since her second thoughts and a gesture's meanings are clues, which should stay on the screen.
 - **Shortcuts,** since the only one is Escape, which leaves a correction. The gestures and meanings are radio buttons, so the arrow keys and Enter work already.
