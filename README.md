@@ -67,62 +67,64 @@ Where the tickets were silent, these were decided:
 
 ## What's proved
 
-These hold for all four spacewalks, and every run of gestures, corrections and cuts. They're about calls that return, so they don't say that the page never panics.
+The proofs cover the game's rules, for every run of gestures, corrections and cuts. They don't cover what the page draws, what its buttons do or what the browser keeps. "Where the proofs stop" has the details. A *reading* is what Noor takes a gesture to mean, and a *deed* is something that she physically does.
 
 **Your intent doesn't reach her.**
 
-- Each of her readings follows from the gesture and her topic at that point. Her transcript, and her answer in each panel of the strip, come from those readings alone.
-- The logbook is given just the gesture that's picked, for the story and the panel that are chosen. It and the walk pass that gesture on as it is. They accept it whenever you're at the window, the panel is in reach, the spacewalk is as you saw it and, off script, you've picked one of that gesture's meanings. No other handler can mime, and moving about changes nothing in the conversation.
-- Off script, the panel keeps the meaning that's picked. Which of the gesture's meanings that is makes no difference to her readings, answers or deeds, and changing only a meaning changes none of them.
+- Each reading follows from the gesture and her topic at that point. Her transcript and her answers come from those readings alone.
+- She's shown just the gesture that you picked, in the spacewalk and the panel that you chose. Nothing else on the page can mime, and going to the hatch, inside or back out changes nothing in the conversation.
+- A new gesture is accepted whenever you're at the window, in the next panel or an earlier one. Off script, you must also have picked one of its meanings, and the panel keeps that meaning.
+- Which meaning you pick makes no difference to her readings, answers or deeds. Nor does changing it later.
 - Every gesture has at least four meanings, and she never changes the subject when one of them fits her topic.
 
 **A correction makes her reconsider, and undoes nothing.**
 
-- A correction that isn't a cut replaces just that panel's gesture. Her readings of the earlier panels stay as they were, and the rest are read again. The panels that are listed as reconsidered are just the later ones whose reading changed.
+- A correction that isn't a cut replaces just that panel's gesture. Her earlier readings stay as they were, and she reads the rest again. The reconsidered panels are just the later ones whose reading changed.
 - A new gesture, a new meaning or both counts as one correction.
-- No change to a conversation removes or alters a deed, or does one twice. After each gesture or correction, she has done just what she had done before, plus what she now understands to be called for.
-- A deed belongs to the first panel that called for it when she did it. The strip is given it as that panel's caption, and for the picture of that panel and every later one. No correction takes it out of either, though a cut can move it, as below.
-- Starting over is the only one of the logbook's changes that loses a deed, and the page makes it only after a yes to the question about starting that spacewalk over. A change to one spacewalk leaves the others as they were.
-- The logbook refuses a gesture, a cut, a choice of errand or a change of place if the spacewalk is no longer as you saw it, so no gesture is replaced or cut unseen.
-- The page writes to storage only by way of the six functions in saves.stet, and no handler asks for a blank logbook.
+- No gesture, correction or cut removes or alters a deed, or has her do one twice. After each, she has done just what she had done before, plus what she now understands to be called for.
+- A deed belongs to the first panel that called for it when she did it. It's in that panel's caption, and in the picture of that panel and every later one. Only a cut can move it.
+- Starting over is the only move that loses a deed, and it takes a yes to the question about that very spacewalk. A change to one spacewalk leaves the others as they were.
+- If another tab has changed the spacewalk since you saw it, a new gesture, a cut, a choice of errand or a change of place is refused. So no gesture is replaced or cut unseen.
 
 **A cut takes out one panel, and no deed.**
 
-- The logbook is asked to cut only the panel that you've gone back to, and no other handler can cut. It does so just when you're at Off Script's window, the panel is there and isn't the only one, and the spacewalk is as you saw it.
+- Only the panel that you've gone back to is ever cut. The cut is accepted if you're at Off Script's window and it isn't the only panel, and never otherwise.
 - The other panels keep their gestures and meanings, in order, and it counts as one correction. What she makes of it owes nothing to what you meant.
-- The panels that are listed as reconsidered are just the later ones whose reading changed, under their new numbers.
-- Each deed moves up with its panel, or passes from the cut panel as the rules above say. The strip is still given its caption, and it stays in the picture of every remaining panel that had it.
+- The reconsidered panels are just the later ones whose reading changed, under their new numbers.
+- Each deed moves up with its panel. The cut panel's deeds pass to the one that takes its place, or else to the last. Every deed keeps a caption, and stays in the picture of every remaining panel that had it.
 
 **The transcripts match.**
 
-- The two have the same gestures in the same order, which are the ones in the conversation. The parting is the first place where they differ, and there's none only if they're equal.
-- The score counts the lines on which they agree. With a script, once the personal matter has come up, it counts as wholly understood if, and only if, all its lines were.
+- Both have the conversation's gestures, in the same order. The parting is the first panel where they differ, and there's none only if they're equal.
+- The score counts the panels on which they agree. With a script, the personal matter is wholly understood if, and only if, all its lines were.
 - Every script can be understood word for word. There's always a gesture to suggest for its parting, and each one that's suggested gets that line across.
 - You can leave the window once all twelve panels are mimed, or off script one, and not before. There's never a thirteenth.
 
-**Off script, par and the record are right.**
+**Off script, par can be met and can't be beaten.**
 
-- No errand is ever done in fewer panels than its par, and there's a way to do it in par with no misreading. That the search finds a par at all is tested, for each of the 63.
-- A run that's suggested for the parting gets its line across, and no shorter one does. That there always is one is tested, for every topic and meaning.
-- A line is across just when you meant it and she understood it in the same panel, and the errand is done just when all five are. The count of the matter's lines and the choice of last scene follow the rules above.
+- No errand is ever done in fewer panels than its par, and there's a way to do it in par with no misreading. That each of the 63 has a par at all is only tested.
+- A run that's suggested for the parting gets its line across, and no shorter one does. That there always is one is only tested, for every topic and meaning.
+- A line is across just when you meant it and she understood it in the same panel, and the errand is done just when all its lines are. The count of the matter's lines and the choice of last scene follow the rules above.
 - A deed counts as asked for from when you first mean its cause, whatever you correct or cut afterward.
 - Once a panel is mimed, only starting over lets the errand change.
-- Going inside with the errand done records the panels that remain, if that's your fewest for it, and that's never fewer than its par. None of the logbook's other changes touches the record, and none loses an entry or makes it worse.
+- Going inside with the errand done records how many panels remain, if that's your fewest for it, and never a number under par. No other move touches the record, and none loses an entry or makes it worse.
 
 ### Where the proofs stop
 
-- **At the markup.** No claim says what a view draws. The live values in game.stet, which hand the rules' answers to the views, have no claims either.
-- **At the pick.** "Picked" means what game.stet holds when it mimes or cuts. No claim says which gesture, meaning, panel or errand a control picks, or stops a handler from changing the pick first.
-- **Inside saves.stet.** No claim says that a save is kept or read back, or that an older copy isn't written over it. Nor does one cover which spacewalk is passed as the one that you saw, or which two conversations are compared to find the reconsidered panels.
-- **At the tables.** Her readings, her replies, the cause of each deed and the lines of each errand are taken as written.
+- **At what's drawn.** The captions, pictures, transcripts and scores above are proved as the rules work them out. Getting them onto the screen, through game.stet and the views, is only tested.
+- **At the buttons.** No claim says that a control picks the gesture, meaning, panel or errand that it shows, or that pressing it does anything at all.
+- **At a correction of only a meaning.** What it does to a spacewalk is proved. That the game then keeps it is only tested, and no claim says that it's refused in a tab that's out of date.
+- **At saving.** It's proved that only saves.stet writes to storage, and that no button swaps in a blank save. No claim says that a save is kept or read back, or that an older copy isn't written over it. Nor does one cover which version of the spacewalk counts as the one that you saw, either to refuse a move or to find the reconsidered panels.
+- **At the writing.** Her table of readings, her replies, the cause of each deed and which five lines make up an errand are taken as written.
+- **At a panic.** Most claims are about calls that return, so they don't say that the page never stops with an error.
 
-The claims about handlers and vars also rest on Stet's model of a page, which is experimental.
+The claims about what the page itself may do also rest on Stet's model of a page, which is experimental.
 
 ## What's checked as it runs
 
 Each spacewalk in a save is checked when it's read. It's refused if it has over twelve panels, a deed twice or in a panel that isn't there, the wrong opening topic, or a way inside too early. Off Script is also refused unless it has an errand, and one of its gesture's meanings for each panel. That spacewalk then begins afresh, and the others and the record are kept. An entry of the record is dropped, by itself, unless it's an errand with 1 to 12 panels. If the text has no list of spacewalks at all, nothing is kept. Either way, the next save sets the old text aside under another key. Nothing checks that a save's deeds fit its gestures, or that its record was earned.
 
-The logbook is in the storage area that outlasts a crash. Where that has no readable save, the page uses one that an earlier version left in local storage. It never changes that one, so a rollback shows the game as it stood before the upgrade. A version from before Off Script still reads the other three spacewalks, but its next save leaves out Off Script and the record.
+The save is in the storage area that outlasts a crash. Where that has no readable save, the page uses one that an earlier version left in local storage. It never changes that one, so a rollback shows the game as it stood before the upgrade. A version from before Off Script still reads the other three spacewalks, but its next save leaves out Off Script and the record.
 
 ## What's only tested
 
