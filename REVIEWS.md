@@ -28,3 +28,26 @@ In a scratch copy, `stet prove` still passed with each of these slips, none of w
 - The logbook accepts such a correction from a tab that's out of date.
 - "Cut this panel" does nothing while a gesture is picked.
 - Every errand leaves out its first line.
+
+## 2027-01-09, a second look (a9525d0)
+
+**No bug found.** I tried what the review above didn't, in Chromium:
+
+- Printing to PDF, on US Letter either way up and on A4, from a script and from Off Script after a cut. The transcripts were whole and level.
+- The explanation and "What would have worked?", for all 399 ways to be misread: each topic, gesture and meaning. They matched a search of my own, which shares the page's tables.
+- Two tabs moving from 0 to 58 ms apart, 75 times. They always ended on the same save. One tab's move was dropped each time, even when the two were on different spacewalks, as you've settled.
+- A save carried through three earlier builds to this one, with their tabs left open. A tab from before Off Script says that it can't save, and leaves the record alone.
+- A browser killed several times running, reopened in three tabs at once, or clicked in before its save had come back. The last drops that one move, and keeps the save.
+- The clock set back a day, storage that's blocked, and storage that fills and is then freed.
+- Fifteen screen sizes, with phones on their side. Tab and the arrow keys never put the focus behind a bar, at 390 or 1280 wide.
+- `stet release`, which passes. With all 63 errands in the record, Off Script opens in 0.2 s on a processor slowed six times.
+
+I tried no other browser, and no screen reader.
+
+### For the owner to decide
+
+The five gaps above stand. Neither the brief nor README.md promises these three, and none loses anything.
+
+6. **In a high-contrast theme, you can't see which meaning you've picked.** With forced colors on, pick Twist and then "soup" in Off Script. All five meanings look the same, and so do the twelve gestures. In a dark theme, the chart's topics are also nearly black on black.
+7. **At 400% zoom, the meanings hide the gestures.** In a window of 320 by 256, go back to a panel in Off Script and pick Tap wrist. The bar of meanings takes 251 of the 256 pixels, and at most a sliver of the last row of gestures can be scrolled into sight.
+8. **On paper, the transcripts' headings can be left behind.** An ending whose chart has all seven topics, on US Letter on its side, had "What you meant" and "What Noor understood" at the foot of the first sheet, and all their lines on the next two.
