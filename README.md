@@ -13,13 +13,6 @@ Three spacewalks have their lines written for you. On the fourth, Off Script, yo
     stet prove
     stet release        # writes the site to site/dist
 
-## Questions for the owner
-
-Both are about a cut, after which the conversation goes on "as though I had never mimed that panel".
-
-- **Should a deed outlast the panel that prompted it?** It does, since the brief says that no correction undoes what she has physically done. So it stays in the cabin and the ending, and "The repair" can be Done though its panel is gone.
-- **Did you ask for a deed, if you meant it only in a panel that you've cut?** You did, as with a panel that you've corrected, so the ending doesn't say "You never asked for that".
-
 ## The rules
 
 **She reads each gesture from her own understanding, and never from your intent.** Her understanding is a topic: that of the last thing she understood, or what she had in mind when you knocked. She stays on it if the gesture has a meaning there, and otherwise supposes that you've changed the subject. That's why one misreading can last for many panels.
@@ -32,8 +25,14 @@ The owner has settled these:
 
 - Her answers aren't deeds. A correction redraws them, even a somersault or a high five on the glass. Only the twelve deeds that mark the cabin stay.
 - The last scene goes by the news, and not by the score. Unless all of the personal matter got through, it's partly understood if she understood its first line in any panel, and otherwise missed.
+- A deed outlasts the cut of its panel, so "The repair" can be Done though that panel is gone. A deed whose cause you meant only in a cut panel still counts as asked for.
+
+The owner has accepted these limits:
+
 - Two tabs that save at one instant may lose a move.
-- A damaged spacewalk begins afresh, without notice.
+- A damaged spacewalk begins afresh, without notice. A save that can't be read at all begins everything afresh, the record included, also without notice.
+- Playing on a version from before Off Script loses Off Script and the record.
+- A record that's edited by hand is believed, even under par.
 
 Where the brief was silent, these were decided:
 
