@@ -1,7 +1,8 @@
 import test_tabs { BrowserTab, css, open_blank_tab, open_tab }
+import ./gestures { Gesture }
 import ./helpers {
   correct, finish, gestures_in_strip, marks_on_stage, obvious_monday, open_off_script, open_story,
-  play, say, solution, valve_and_soar,
+  play, say, solution, forget_it_all, valve_and_soar,
 }
 
 with test_tabs
@@ -114,6 +115,48 @@ test "starting over asks first, and forgets only that spacewalk" {
   tab.click("Forget it all")
   expect marks_on_stage(tab).is_empty()
   expect progress(tab) == ["Monday · 1 of 12", "Tuesday · new", "Thursday · new", "Someday · new"]
+}
+
+test "starting over in a tab that missed two panels only shows them, and works the second time" {
+  first = open_tab("/")
+  second = open_tab("/")
+  play(first, [:point, :flutter])
+  two_panels = first.stored(:unsent, "logbook")
+  play(second, [:pinch, :twist])
+
+  // This leaves the first tab as it would be if it had missed those two saves.
+  four_panels = first.stored(:unsent, "logbook")
+  first.store(:unsent, "logbook", two_panels)
+  first.store(:unsent, "logbook", four_panels, is_heard: false)
+  expect gestures_in_strip(first) == ["Point", "Flutter"]
+
+  forget_it_all(first)
+  for _ in 0..2 {
+    for tab in [first, second] {
+      expect gestures_in_strip(tab) == ["Point", "Flutter", "Pinch", "Twist"]
+      expect marks_on_stage(tab) == [:shut_valve]
+    }
+
+    first.reload()
+  }
+
+  forget_it_all(first)
+  expect progress(first)[0] == "Monday · new" and progress(second)[0] == "Monday · new"
+}
+
+test "a move made while the question is open stops a fresh start, if it's in that spacewalk" {
+  (title, gesture, monday, tuesday) = each(
+    ("The Drip", Gesture.pinch, "Monday · 3 of 12", "Tuesday · new"),
+    ("Gerald", Gesture.cradle, "Monday · new", "Tuesday · 1 of 12"),
+  )
+  first = open_tab("/")
+  second = open_tab("/")
+  play(first, [:point, :flutter])
+  first.click("Start over")
+  open_story(second, title)
+  play(second, [gesture])
+  first.click("Forget it all")
+  for tab in [first, second] { expect progress(tab)[..2] == [monday, tuesday] }
 }
 
 test "two tabs share one conversation, and neither undoes what the other had her do" {

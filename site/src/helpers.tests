@@ -103,6 +103,11 @@ pub fn correct(tab: BrowserTab, panel: Int, gesture: Gesture) {
   tab.click("Correct it")
 }
 
+pub fn forget_it_all(tab: BrowserTab) {
+  tab.click("Start over")
+  tab.click("Forget it all")
+}
+
 pub fn gestures_in_strip(tab: BrowserTab) -> List<Text> { tab.texts(css(".strip .gesture")) }
 
 // Plays every panel, and goes inside with the guess that you never parted.

@@ -5,7 +5,7 @@ import ./errands { Errand }
 import ./gestures { Gesture }
 import ./helpers {
   choose, finish, gestures_in_strip, marks_on_stage, open_story, open_off_script, resay, say,
-  solution, valve_and_home, valve_and_soar,
+  solution, forget_it_all, valve_and_home, valve_and_soar,
 }
 import ./stories { Story }
 import ./walk { Walk }
@@ -14,11 +14,6 @@ with test_tabs
 
 fn go_inside(tab: BrowserTab) { finish(tab, []) }
 fn score(tab: BrowserTab) -> List<Text> { tab.texts(css(".score dd")) }
-
-fn start_over(tab: BrowserTab) {
-  tab.click("Start over")
-  tab.click("Forget it all")
-}
 
 fn standing(tab: BrowserTab) -> List<Text> { tab.texts(css(".standing p")) }
 
@@ -41,7 +36,7 @@ test "the valve and going home is done in par, then missed, and then reworded" {
   expect tab.texts(css(".aftermath li"))
     == ["She cranks the red valve shut, and tags it.", "She rings Friday on the calendar, in ink."]
 
-  start_over(tab)
+  forget_it_all(tab)
   expect standing(tab) == [
     "Par is 6.",
     "Your record for this errand is 6 panels.",
@@ -105,7 +100,7 @@ test "the lamp and a child begins with soup, and is done in eight" {
   expect tab.texts(css(".aftermath li"))[0] == "She heats a pouch of soup."
   expect tab.is_visible("The errand is done in 8 panels. Par is 7.")
   expect tab.has_text(css(".epilogue"), "Show me the photograph.")
-  start_over(tab)
+  forget_it_all(tab)
   expect standing(tab) == [
     "Par is 7.",
     "Your record for this errand is 8 panels.",
@@ -139,7 +134,7 @@ test "nothing is recorded until you go inside" {
   tab = open_off_script()
   say(tab, valve_and_home)
   tab.click("Go to the hatch")
-  start_over(tab)
+  forget_it_all(tab)
   expect standing(tab)[1..]
     == ["You have no record for this errand yet.", "0 of 63 errands done, and 0 at par."]
 }
