@@ -12,9 +12,9 @@ import ./views/masthead { Masthead }
 import ./views/stage { Stage }
 import ./views/strip { Pips, Strip }
 
-// Starting over is the logbook's only way to lose a deed, and it takes a yes to starting that very
-// spacewalk over.
-claim before Logbook.start_over(_, story) { masthead.is_sure_of_starting_over(story) returned true }
+// Starting over is the logbook's only way to lose a deed, and it takes a yes about that very
+// spacewalk, as it stood when the question was asked.
+claim before Logbook.start_over(_, seen) { masthead.is_sure_of_starting_over(seen) returned true }
 
 // No handler makes a logbook of its own, to put in place of the saved one.
 claim never uses Logbook.new except [saves.earlier_save]

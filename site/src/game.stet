@@ -5,7 +5,7 @@ import ./gestures { Gesture }
 import ./meanings { Meaning }
 import ./saves
 import ./stories { Story }
-import ./walk { Place }
+import ./walk { Place, Walk }
 
 pub var story = saves.last_story
 
@@ -151,9 +151,9 @@ pub fn move_on_to(story: Story) {
   show_place()
 }
 
-pub fn start_over(story: Story) {
-  saves.start_over(story)
-  move_on_to(story)
+pub fn start_over(seen: Walk) {
+  saves.start_over(seen)
+  move_on_to(seen.story)
 }
 
 // Returns to the end of the conversation.

@@ -194,11 +194,18 @@ pub fn Logbook.choose(edit self, seen: Walk, errand: Errand) -> Bool {
 }
 
 // The only change that loses a deed. The errand stays selected, for another try.
-pub fn Logbook.start_over(edit self, story: Story) {
-  claim @walk(story) == Walk.with_errand(story, (old self).walk(story).errand())
-  claim differs_only_in(story, old self, self)
+pub fn Logbook.start_over(edit self, seen: Walk) {
+  spec was = (old self).walk(seen.story)
+  claim @walk(seen.story)
+    == if was == seen { Walk.with_errand(seen.story, was.errand()) } else { was }
+  claim differs_only_in(seen.story, old self, self)
 
-  @put(Walk.with_errand(story, @walk(story).errand()))
+  // No panel or deed is lost, on any spacewalk, unless the player was shown it.
+  claim every story: Story {
+    @walk(story) == (old self).walk(story) or (old self).walk(story) == seen
+  }
+
+  @put(Walk.with_errand(seen.story, @walk(seen.story).errand()))
 }
 
 // Replaces the walk for this one's story.

@@ -4,7 +4,7 @@ const monday_errand = Errand { repair: :valve, matter: :home, opening: :supper }
 const quick_errand = Errand { ..monday_errand, opening: :valve }
 
 fn do_errand(edit logbook: Logbook, errand: Errand, panels: [Said]) {
-  logbook.start_over(:off_script)
+  logbook.start_over(logbook.walk(:off_script))
   expect logbook.choose(logbook.walk(:off_script), errand)
   for panel, (gesture, meaning) in panels {
     expect logbook.mime(logbook.walk(:off_script), panel, gesture, meaning)

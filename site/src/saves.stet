@@ -8,7 +8,7 @@ import ./gestures { Gesture }
 import ./logbook { Logbook }
 import ./meanings { Meaning }
 import ./stories { Story }
-import ./walk { Place }
+import ./walk { Place, Walk }
 
 // Earlier versions kept the logbook in :local. It's only read, and stands in until the next save.
 live earlier_save = storage.slot("logbook", Logbook(), from_text: Logbook.read)
@@ -65,4 +65,4 @@ pub fn choose(story: Story, errand: Errand) {
   _ = @saved.change(newest => newest.choose(seen, errand))
 }
 
-pub fn start_over(story: Story) { @saved.change(newest => newest.start_over(story)) }
+pub fn start_over(seen: Walk) { @saved.change(newest => newest.start_over(seen)) }

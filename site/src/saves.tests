@@ -1,6 +1,9 @@
 import json
 import test_tabs { BrowserTab, css, open_tab }
-import ./helpers { correct, gestures_in_strip, marks_on_stage, obvious_monday, open_story, play }
+import ./helpers {
+  correct, cut_panel, finish, forget_it_all, gestures_in_strip, marks_on_stage, obvious_monday,
+  open_story, play, resay, say, valve_and_home,
+}
 import ./walk { Walk }
 
 with test_tabs
@@ -56,6 +59,50 @@ test "whatever a tab has missed, its next move only brings it up to date" {
       tab.store(:unsent, "logbook", newest, is_heard: false)
       make_a_move(tab, goes_back)
       expect saved_text(tab) == newest and tab.screen() == up_to_date
+    }
+  }
+}
+
+// Makes each kind of change that only Off Script has, and returns the save after each.
+fn saves_off_script(tab: BrowserTab) -> List<Text?> {
+  var found = List<Text?>()
+  open_story(tab, "Off Script")
+  say(tab, valve_and_home[..3])
+  found.push(saved_text(tab))
+  resay(tab, 3, :twist, :soup)
+  found.push(saved_text(tab))
+  cut_panel(tab, 3)
+  found.push(saved_text(tab))
+  finish(tab, [])
+  found.push(saved_text(tab))
+  forget_it_all(tab)
+  say(tab, valve_and_home[..1])
+  found.push(saved_text(tab))
+  found
+}
+
+// When a tab hears of another's save, if it's asking whether to start over.
+type Hears = not_at_all | while_asking
+
+test "starting over throws away only a spacewalk that's still as it was shown" {
+  set_time_limit(120s)
+  hears = each(Hears.all)
+  tab = open_tab("/")
+  texts = if each(true, false) { saves_along_the_way(tab) } else { saves_off_script(tab) }
+  for newest in texts {
+    tab.store(:unsent, "logbook", newest)
+    up_to_date = tab.screen()
+    for seen in texts {
+      tab.store(:unsent, "logbook", seen)
+      if hears == :not_at_all { tab.store(:unsent, "logbook", newest, is_heard: false) }
+      tab.click("Start over")
+      if hears == :while_asking { tab.store(:unsent, "logbook", newest) }
+      tab.click("Forget it all")
+      if seen == newest {
+        expect tab.texts(css("[aria-selected=true] .progress")) == ["new"]
+      } else {
+        expect saved_text(tab) == newest and tab.screen() == up_to_date
+      }
     }
   }
 }

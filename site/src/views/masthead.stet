@@ -56,17 +56,18 @@ fn progress(walk: Walk) -> Text {
 }
 
 fn ask_to_start_over() {
-  story = game.story
-  if await is_sure_of_starting_over(story) { game.start_over(story) }
+  // Another tab may change it while the question is open.
+  seen = game.walk
+  if await is_sure_of_starting_over(seen) { game.start_over(seen) }
 }
 
-pub fn is_sure_of_starting_over(story: Story) -> Bool {
+pub fn is_sure_of_starting_over(seen: Walk) -> Bool {
   claim if result {
-    any dialog.confirm(title, _, _, _, _) returned true { title == start_over_question(story) }
+    any dialog.confirm(title, _, _, _, _) returned true { title == start_over_question(seen.story) }
   }
 
   await dialog.confirm(
-    start_over_question(story),
+    start_over_question(seen.story),
     detail: "This isn't a correction. The whole conversation is forgotten, and you begin with an untouched cabin.",
     accept: "Forget it all",
     is_destructive: true,
