@@ -39,7 +39,7 @@ Where the brief was silent, these were decided:
 - On the first three spacewalks your lines are written for you, and what you choose is how to mime them. Any gesture is allowed, even one that can't mean the line.
 - The parting is the first panel whose meanings differ, even if the topic is the same, and even if you meet again later.
 - You can go back out and correct a panel after reading the ending. Her deeds stay done.
-- "Start over" isn't a correction. It asks first, and then throws away that whole spacewalk, deeds and all.
+- "Start over" isn't a correction. It asks first, and then throws away that whole spacewalk, deeds and all, if it's still as your screen showed it when you pressed the button. If it has changed, even while the question was open, nothing goes, and the tab shows the newer one. A change to another spacewalk doesn't stop it.
 - Tabs share the spacewalks and the record. A move in another tab drops the gesture that you'd picked, whichever spacewalk it was in. If a tab has missed a change to its spacewalk, its next move isn't made, and it shows the newer one.
 
 ### Off Script
@@ -82,7 +82,7 @@ The proofs cover the game's rules, for every run of gestures, corrections and cu
 - A new gesture, a new meaning or both counts as one correction.
 - No gesture, correction or cut removes or alters a deed, or has her do one twice. After each, she has done just what she had done before, plus what she now understands to be called for.
 - A deed belongs to the first panel that called for it when she did it. It's in that panel's caption, and in the picture of that panel and every later one. Only a cut can move it.
-- Starting over is the only move that loses a deed, and it takes a yes to the question about that very spacewalk. A change to one spacewalk leaves the others as they were.
+- Starting over is the only move that loses a deed, and it takes a yes to the question about that very spacewalk. It throws the spacewalk away if it's still the one that you were asked about, and otherwise changes nothing, so it loses no panel or deed that wasn't in that one. A change to one spacewalk leaves the others as they were.
 - If another tab has changed the spacewalk since you saw it, a new gesture, a cut, a choice of errand or a change of place is refused. So no gesture is replaced or cut unseen.
 
 **A cut takes out one panel, and no deed.**
@@ -113,7 +113,7 @@ The proofs cover the game's rules, for every run of gestures, corrections and cu
 - **At what's drawn.** The captions, pictures, transcripts and scores above are proved as the rules work them out. Getting them onto the screen, through game.stet and the views, is only tested.
 - **At the buttons.** No claim says that a control picks the gesture, meaning, panel or errand that it shows, or that pressing it does anything at all.
 - **At a correction of only a meaning.** What it does to a spacewalk is proved. That the game then keeps it is only tested, and no claim says that it's refused in a tab that's out of date.
-- **At saving.** It's proved that only saves.stet writes to storage, and that no button swaps in a blank save. No claim says that a save is kept or read back, or that an older copy isn't written over it. Nor does one cover which version of the spacewalk counts as the one that you saw, either to refuse a move or to find the reconsidered panels.
+- **At saving.** It's proved that only saves.stet writes to storage, and that no button swaps in a blank save. No claim says that a save is kept or read back, or that an older copy isn't written over it. Nor does one cover which version of the spacewalk counts as the one that you saw, either to refuse a move or a fresh start, or to find the reconsidered panels.
 - **At the writing.** Her table of readings, her replies, the cause of each deed and which five lines make up an errand are taken as written.
 - **At a panic.** Most claims are about calls that return, so they don't say that the page never stops with an error.
 
@@ -130,6 +130,7 @@ The save is in the storage area that outlasts a crash. Where that has no readabl
 - All that the page draws and says: the stage, the strip, the marks that her deeds leave, the chart, the printed transcripts, the score, the verdict on your guess, the five lines and their par, when a cut is offered and where it leaves you, the counts of errands done and at par, and whether a script's personal matter was missed or partly understood.
 - That the page follows the three rules from the click to the picture. playthrough.tests compares it with a plain model for every gesture in every panel of each script's solution, and in fourteen shuffled games in two tabs. Eight are off script, and four of those cut twelve panels down to one. off_script.tests and cut.tests play the tickets' cases.
 - That deeds survive a reload, a killed browser, an upgrade, damage to another spacewalk, a second tab, and a tab that missed another's save. If the browser won't save, the game goes on, but a reload loses what wasn't saved.
+- That "Start over" asks about the spacewalk as your screen showed it, and that a refusal shows the newer one.
 - That the record survives a reload, and damage to a spacewalk or to another entry. That older saves open.
 - That a cut survives a reload, reaches a second tab, and can be made by keyboard.
 - That Off Script and the chart fit a phone 390 wide, where a tab's count of panels stays on one line, and that deeds at the window have one color.

@@ -237,6 +237,8 @@ test "the game goes on if the browser won't save it" {
   play(tab, [:circle, :flutter])
   correct(tab, 1, :point)
   expect gestures_in_strip(tab) == ["Point", "Flutter"] and marks_on_stage(tab) == [:heated_soup]
+  forget_it_all(tab)
+  expect progress(tab)[0] == "Monday · new"
 }
 
 test "random clicking never breaks the page" {

@@ -193,7 +193,8 @@ pub fn Logbook.choose(edit self, seen: Walk, errand: Errand) -> Bool {
   true
 }
 
-// The only change that loses a deed. The errand stays selected, for another try.
+// The only change that loses a deed. The errand stays selected, for another try. It's refused if
+// the walk is no longer as it was seen.
 pub fn Logbook.start_over(edit self, seen: Walk) {
   spec was = (old self).walk(seen.story)
   claim @walk(seen.story)
@@ -205,7 +206,7 @@ pub fn Logbook.start_over(edit self, seen: Walk) {
     @walk(story) == (old self).walk(story) or (old self).walk(story) == seen
   }
 
-  @put(Walk.with_errand(seen.story, @walk(seen.story).errand()))
+  if @walk(seen.story) == seen { @put(Walk.with_errand(seen.story, seen.errand())) }
 }
 
 // Replaces the walk for this one's story.
