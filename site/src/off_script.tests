@@ -129,6 +129,54 @@ test "the radio and you two can be partly understood by accident" {
   expect tab.has_text(css(".epilogue"), "There was one part that I'm fairly sure of")
 }
 
+fn expect_same_conversation(tab: BrowserTab, points: [Text], scene: Str) {
+  expect tab.texts(css("#heading")) == ["It was the same conversation."] and score(tab) == points
+  expect tab.has_text(css(".epilogue"), scene)
+}
+
+test "news that she followed, with more to come, doesn't end with her losing you" {
+  tab = open_off_script()
+  say(tab, [(:point, :that_valve), (:flutter, :dripping), (:circle, :going_home)])
+  go_inside(tab)
+  expect not tab.has_text(css(".epilogue"), "Then you lost me")
+  expect_same_conversation(
+    tab,
+    ["Not done", "1 of 3 lines", "3 of 3 panels", "0"],
+    "“So you're leaving,” she says.",
+  )
+
+  tab.click("Back to the window")
+  say(tab, [(:heart, :love_you)])
+  go_inside(tab)
+  expect tab.texts(css("#heading")) == ["You parted ways at panel 4."]
+  expect tab.has_text(css(".epilogue"), "Then you lost me")
+}
+
+test "news that you never brought up is still to be told" {
+  tab = open_off_script()
+  say(tab, valve_and_home[..3])
+  go_inside(tab)
+  expect_same_conversation(
+    tab,
+    ["Done", "0 of 3 lines", "3 of 3 panels", "0"],
+    "You have still to tell her, in so many words, that you're leaving.",
+  )
+
+  tab.click("Back to the window")
+  say(tab, valve_and_home[3..])
+  go_inside(tab)
+  expect tab.has_text(css(".epilogue"), "You might have picked a longer week")
+}
+
+test "a daughter, and no more, doesn't have her agreeing to something else" {
+  tab = open_off_script()
+  choose(tab, Errand { repair: :valve, matter: :child, opening: :child })
+  say(tab, [(:cradle, :adopting)])
+  go_inside(tab)
+  expect not tab.has_text(css(".epilogue"), "something else")
+  expect_same_conversation(tab, ["Not done", "1 of 3 lines", "1 of 1 panel", "0"], "“A daughter!”")
+}
+
 // The window mustn't give away whether she understood.
 test "nothing is recorded until you go inside" {
   tab = open_off_script()
