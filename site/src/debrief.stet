@@ -5,7 +5,7 @@ import ./gestures { Gesture }
 import ./meanings { Meaning, Topic }
 import ./noor
 import ./steering
-import ./stories { Outcome, Script }
+import ./stories { Outcome, Script, shows_misreading }
 import ./transcripts { Tally, Transcripts }
 
 // The first line on the personal matter is the news itself. If she got that in any panel, then at
@@ -33,6 +33,9 @@ pub fn errand_tally(matter: Matter, both: Transcripts) -> Tally {
 pub fn errand_outcome(matter: Matter, both: Transcripts) -> Outcome {
   claim (result == :wholly) == every line in matter.lines { both.is_across(line) }
   claim (result == :missed) == every line in both.hers { line.meaning != matter.lines[0] }
+
+  // If you never parted, the last scene never says that she misunderstood you.
+  claim if both.parting() is none { not shows_misreading(result) }
 
   if matter.lines.all(line => both.is_across(line)) { return :wholly }
   if both.hers.any(line => line.meaning == matter.lines[0]) { :partly } else { :missed }
@@ -114,6 +117,12 @@ pub fn what_would_have_worked(panel: Size, opening: Topic, both: Transcripts) ->
   run = detour(panel, opening, both).map(gesture => gesture.label)
   last = run.size - 1
   "{run[..last].join(", ")} and then {run[last]}."
+}
+
+// Nor does a script end in a misunderstanding, if you never parted.
+pub proof fn agreement_ends_well(script: Script, both: Transcripts) {
+  require both.parting() is none and both.yours.map(line => line.meaning) == script.lines()
+  claim not shows_misreading(outcome(script.matter, both))
 }
 
 // The ending of a script always has a gesture to suggest for the parting.

@@ -1,13 +1,14 @@
 // The cases in the ticket for Off Script, played on the page.
 import json
 import test_tabs { BrowserTab, css, open_tab, role }
-import ./errands { Errand }
+import ./errands { Errand, Matter }
 import ./gestures { Gesture }
 import ./helpers {
   choose, finish, gestures_in_strip, marks_on_stage, open_story, open_off_script, resay, say,
   solution, forget_it_all, valve_and_home, valve_and_soar,
 }
-import ./stories { Story }
+import ./noor
+import ./stories { Outcome, Story, epilogue }
 import ./walk { Walk }
 
 with test_tabs
@@ -175,6 +176,30 @@ test "a daughter, and no more, doesn't have her agreeing to something else" {
   go_inside(tab)
   expect not tab.has_text(css(".epilogue"), "something else")
   expect_same_conversation(tab, ["Not done", "1 of 3 lines", "1 of 1 panel", "0"], "“A daughter!”")
+}
+
+test "whichever of a matter's lines you leave unsaid, agreement never ends in a misunderstanding" {
+  set_time_limit(120s)
+  matter = each(Matter.all)
+  tab = open_off_script()
+  choose(tab, Errand { repair: :valve, matter, opening: matter.topic })
+  for said in 0..8 {
+    // On each matter, Cross arms means something that isn't one of its three lines.
+    say(tab, [(:cross, noor.reading(:cross, matter.topic))])
+    for i, line in matter.lines {
+      gesture = Gesture.all.filter(it => noor.reading(it, matter.topic) == line)[0]
+      if (said >> i) & 1 == 1 { say(tab, [(gesture, line)]) }
+    }
+
+    go_inside(tab)
+    expect tab.texts(css("#heading")) == ["It was the same conversation."]
+    for (misread, mood) in [(Outcome.missed, "worried"), (Outcome.partly, "pleased")] {
+      expect not tab.has_text(css(".epilogue"), epilogue(matter, misread))
+      expect tab.attribute(css(".picture .face"), "data-mood") != mood
+    }
+
+    forget_it_all(tab)
+  }
 }
 
 // The window mustn't give away whether she understood.

@@ -117,6 +117,9 @@ table scripted_prologue(script: Script) -> Str {
 // How much of the personal matter got through.
 pub type Outcome = missed | partly | wholly
 
+// Whether the last scene, in its words or its picture, has her misunderstand you.
+pub spec fn shows_misreading(outcome: Outcome) -> Bool { outcome is :missed | :partly }
+
 // What happens once you're inside.
 pub table epilogue(matter: Matter, outcome: Outcome) -> Str {
   :home  | :missed => "She is talking before you even have your helmet off. It takes you both a minute to notice that it's about something else."
