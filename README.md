@@ -24,7 +24,8 @@ Three spacewalks have their lines written for you. On the fourth, Off Script, yo
 The owner has settled these:
 
 - Her answers aren't deeds. A correction redraws them, even a somersault or a high five on the glass. Only the twelve deeds that mark the cabin stay.
-- The last scene goes by the news, and not by the score. Unless all of the personal matter got through, it's partly understood if she understood its first line in any panel, and otherwise missed.
+- The last scene goes by the news, and not by the score. If you parted, and not all of the personal matter got through, it's partly understood if she understood its first line in any panel, and otherwise missed.
+- If you never parted, the ending never says that she misunderstood you.
 - A deed outlasts the cut of its panel, so "The repair" can be Done though that panel is gone. A deed whose cause you meant only in a cut panel still counts as asked for.
 
 The owner has accepted these limits:
@@ -52,7 +53,7 @@ Where the brief was silent, these were decided:
 
 **A line is across** if, in some panel, you meant it and she understood it. The errand is done when all five are. Its par is the fewest panels that can do it, and every errand can be done in par with no misreading. The par is shown with the five lines.
 
-**The ending** counts each of the matter's three lines once, and takes its last scene from the spacewalk with that matter. "The repair" goes by her deeds. Where no one gesture would have got the parting's line across, it suggests a shortest run that would. A deed was never asked for unless you've meant its cause on this spacewalk, even in a panel since corrected or cut.
+**The ending** counts each of the matter's three lines once, and takes its last scene from the spacewalk with that matter. But if you never parted, and left any of those lines unsaid, the scene is about what you have still to tell her. Each matter has two of those: one if you said its first line, and one if you didn't. "The repair" goes by her deeds. Where no one gesture would have got the parting's line across, it suggests a shortest run that would. A deed was never asked for unless you've meant its cause on this spacewalk, even in a panel since corrected or cut.
 
 **The record** has your fewest panels for each errand that you've gone inside with done, counting all that remain. None is recorded under par. It outlasts reloads and starting over.
 
@@ -96,6 +97,7 @@ The proofs cover the game's rules, for every run of gestures, corrections and cu
 
 - Both have the conversation's gestures, in the same order. The parting is the first panel where they differ, and there's none only if they're equal.
 - The score counts the panels on which they agree. With a script, the personal matter is wholly understood if, and only if, all its lines were.
+- If you never parted, the last scene is never one of those about a misunderstanding, with a script or without.
 - Every script can be understood word for word. There's always a gesture to suggest for its parting, and each one that's suggested gets that line across.
 - You can leave the window once all twelve panels are mimed, or off script one, and not before. There's never a thirteenth.
 
@@ -114,7 +116,7 @@ The proofs cover the game's rules, for every run of gestures, corrections and cu
 - **At the buttons.** No claim says that a control picks the gesture, meaning, panel or errand that it shows, or that pressing it does anything at all.
 - **At a correction of only a meaning.** What it does to a spacewalk is proved. That the game then keeps it is only tested, and no claim says that it's refused in a tab that's out of date.
 - **At saving.** It's proved that only saves.stet writes to storage, and that no button swaps in a blank save. No claim says that a save is kept or read back, or that an older copy isn't written over it. Nor does one cover which version of the spacewalk counts as the one that you saw, either to refuse a move or a fresh start, or to find the reconsidered panels.
-- **At the writing.** Her table of readings, her replies, the cause of each deed and which five lines make up an errand are taken as written.
+- **At the writing.** Her table of readings, her replies, the cause of each deed, which five lines make up an errand, and what each last scene says and shows are taken as written.
 - **At a panic.** Most claims are about calls that return, so they don't say that the page never stops with an error.
 
 The claims about what the page itself may do also rest on Stet's model of a page, which is experimental.

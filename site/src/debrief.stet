@@ -32,13 +32,22 @@ pub fn errand_tally(matter: Matter, both: Transcripts) -> Tally {
 
 pub fn errand_outcome(matter: Matter, both: Transcripts) -> Outcome {
   claim (result == :wholly) == every line in matter.lines { both.is_across(line) }
-  claim (result == :missed) == every line in both.hers { line.meaning != matter.lines[0] }
+  claim (result == :missed)
+    == (both.parting() is not none and every line in both.hers { line.meaning != matter.lines[0] })
+  claim (result == :untold)
+    == (both.parting() is none and every line in both.yours { line.meaning != matter.lines[0] })
+  claim if both.parting() is not none { result is not :untold | :unfinished }
 
   // If you never parted, the last scene never says that she misunderstood you.
   claim if both.parting() is none { not shows_misreading(result) }
 
   if matter.lines.all(line => both.is_across(line)) { return :wholly }
-  if both.hers.any(line => line.meaning == matter.lines[0]) { :partly } else { :missed }
+  has_news = both.hers.any(line => line.meaning == matter.lines[0])
+  if both.parting() is none {
+    return if has_news { :unfinished } else { :untold }
+  }
+
+  if has_news { :partly } else { :missed }
 }
 
 pub fn errand_verdict(errand: Errand, both: Transcripts) -> Text {

@@ -57,7 +57,10 @@ test "a line counts once, and only if she understood it in a panel where you mea
 
   twice = Transcripts([:on_friday, :on_friday, :sorry], mimed(:home, [:wrist, :wrist, :heart]))
   expect errand_tally(:home, twice) == Tally { understood: 1, total: 3 }
-  expect errand_outcome(:home, twice) == :missed
+  expect errand_outcome(:home, twice) == :untold
+
+  parted = Transcripts([:on_friday, :on_friday, :love_you], mimed(:home, [:wrist, :wrist, :heart]))
+  expect errand_outcome(:home, parted) == :missed
 }
 
 test "what would have worked is each single gesture, or else a shortest run" {

@@ -198,6 +198,15 @@ test "whichever of a matter's lines you leave unsaid, agreement never ends in a 
       expect tab.attribute(css(".picture .face"), "data-mood") != mood
     }
 
+    outcome: Outcome = if said == 7 {
+      :wholly
+    } else if said % 2 == 1 {
+      :unfinished
+    } else {
+      :untold
+    }
+
+    expect tab.texts(css(".epilogue")) == [Text(epilogue(matter, outcome))]
     forget_it_all(tab)
   }
 }

@@ -360,6 +360,8 @@ fn expect_errand_ending(tab: BrowserTab, model: Model, fewest: Int?) {
   expect tab.texts(css(".score dd"))[1] == "{across} of 3 lines"
   outcome: Outcome = if across == 3 {
     :wholly
+  } else if model.said == model.understood() {
+    if model.said.has(matter.lines[0]) { :unfinished } else { :untold }
   } else if model.understood().has(matter.lines[0]) {
     :partly
   } else {

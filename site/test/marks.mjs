@@ -39,14 +39,17 @@ await page.send("Emulation.setEmulatedMedia", {
   features: [{ name: "prefers-reduced-motion", value: "reduce" }],
 });
 
-// Opens Monday with these gestures, and with every deed done.
-async function openMonday(gestures, place) {
+// Opens a spacewalk with these gestures, and with every deed done. It's Monday, unless you give
+// your own words.
+async function openWalk(gestures, place, own_words) {
+  const story = own_words ? "off_script" : "drip";
   const done = deeds.map((deed) => ({ deed, panel: 0 }));
   const conversation = { opening: "supper", gestures: gestures.split(" "), done };
   await page.waitFor("the page", () => document.querySelector("h1") !== null);
-  await page.run((save) => {
+  await page.run((save, story) => {
     localStorage.setItem("logbook", JSON.stringify(save));
-  }, { walks: [{ story: "drip", conversation, place }] });
+    localStorage.setItem("story", JSON.stringify(story));
+  }, { walks: [{ story, conversation, place, own_words }] }, story);
   await page.load();
   await page.waitFor("the save", () => document.querySelector("[data-deed]") !== null);
 }
@@ -58,7 +61,7 @@ async function look(name, picture) {
 }
 
 // These draw out each of her stances, but for the one in which she waits.
-await openMonday("wrist cradle heart palm thumb point flutter soar palm cross pinch twist", "window");
+await openWalk("wrist cradle heart palm thumb point flutter soar palm cross pinch twist", "window");
 for (let panel = 1; panel <= 12; panel++) {
   await look(`panel ${panel}`, `.strip li:nth-child(${panel}) .picture`);
 }
@@ -73,7 +76,16 @@ for (const [outcome, gestures] of Object.entries({
   partly: "point flutter pinch twist thumb circle wrist cross thumb flutter palm thumb",
   wholly: "point flutter pinch twist thumb circle wrist cross heart flutter palm thumb",
 })) {
-  await openMonday(gestures, { inside: null });
+  await openWalk(gestures, { inside: null });
+  await look(`the ending for :${outcome}`, ".ending .picture");
+}
+
+const errand = { repair: "valve", matter: "home", opening: "supper" };
+for (const [outcome, gestures, meant] of [
+  ["untold", "point", ["that_valve"]],
+  ["unfinished", "point circle", ["that_valve", "going_home"]],
+]) {
+  await openWalk(gestures, { inside: null }, { errand, meant });
   await look(`the ending for :${outcome}`, ".ending .picture");
 }
 

@@ -46,6 +46,8 @@ pub view Reunion(outcome: Outcome, deeds: [Deed]) {
   (gesture, stance, mood) = match outcome {
     :missed => (Gesture.thumb, Stance.hand_on_head, Mood.worried)
     :partly => (Gesture.heart, Stance.shrug, Mood.pleased)
+    :untold => (Gesture.heart, Stance.thumb_up, Mood.calm)
+    :unfinished => (Gesture.heart, Stance.hand_on_heart, Mood.tender)
     :wholly => (Gesture.thumb, Stance.thumb_up, Mood.delighted)
   }
 
