@@ -95,6 +95,18 @@ export async function openPage() {
       return control !== undefined;
     }, label),
 
+    async clickEach(...labels) {
+      for (const label of labels) await page.click(label);
+    },
+
+    async openOffScript() {
+      await page.waitFor("the tabs", () => document.querySelector("[role=tab]") !== null);
+      await page.run(() => document.querySelector("[role=tab]:last-of-type").click());
+    },
+
+    resize: (width, height, deviceScaleFactor = 1) =>
+      page.send("Emulation.setDeviceMetricsOverride", { width, height, deviceScaleFactor, mobile: false }),
+
     async play(gestures) {
       for (const gesture of gestures) {
         await page.click(gesture);

@@ -32,9 +32,7 @@ function hiddenIn(picture, deeds) {
 }
 
 const page = await openPage();
-await page.send("Emulation.setDeviceMetricsOverride", {
-  width: 1280, height: 800, deviceScaleFactor: 1, mobile: false,
-});
+await page.resize(1280, 800);
 await page.send("Emulation.setEmulatedMedia", {
   features: [{ name: "prefers-reduced-motion", value: "reduce" }],
 });

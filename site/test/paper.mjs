@@ -54,9 +54,9 @@ await page.play(obviousMonday);
 await printEnding(12);
 
 // Off Script can end early, with shorter transcripts.
-await page.run(() => document.querySelector("[role=tab]:last-of-type").click());
+await page.openOffScript();
 for (let panel = 0; panel < 5; panel++) {
-  for (const label of ["Twist", "turn it shut (The valve)", "Mime it"]) await page.click(label);
+  await page.clickEach("Twist", "turn it shut (The valve)", "Mime it");
 }
 await printEnding(5);
 

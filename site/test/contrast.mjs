@@ -1,0 +1,97 @@
+#!/usr/bin/env node
+// In a high-contrast theme, whatever is picked has to be plainly marked, and the words readable.
+import assert from "node:assert/strict";
+import { openPage } from "./chromium.mjs";
+import { contrast, photograph, scale } from "./pixels.mjs";
+
+const page = await openPage();
+const faults = new Set();
+let theme;
+
+// This runs in the page. It lists the pieces of text that are drawn in these elements.
+function wordsIn(selector) {
+  return [...document.querySelectorAll(selector)].flatMap((root) => {
+    const words = [];
+    const walker = document.createTreeWalker(root, NodeFilter.SHOW_TEXT);
+    while (walker.nextNode()) {
+      const { data: text, parentElement: parent } = walker.currentNode;
+      const isDrawn = parent.checkVisibility() && parent.getBoundingClientRect().width > 1;
+      if (!isDrawn || !/\w/.test(text)) continue;
+      const range = document.createRange();
+      range.selectNode(walker.currentNode);
+      words.push({ text, box: [...range.getClientRects()].find((box) => box.width > 1).toJSON() });
+    }
+
+    return words;
+  });
+}
+
+const waitToSee = (selector) =>
+  page.waitFor(selector, (selector) => document.querySelector(selector) !== null, selector);
+
+// Most of a word's box is its background, and its ink is what differs most from that.
+async function expectReadable(selector) {
+  await waitToSee(selector);
+  const words = await page.run(wordsIn, selector);
+  assert.notEqual(words.length, 0, `there are no words in ${selector}`);
+  const pictures = await photograph(page, words.map((word) => word.box));
+  for (const [i, { text }] of words.entries()) {
+    const levels = Float64Array.from(pictures[i]).sort();
+    const at = (share) => levels[Math.floor(levels.length * share)];
+    const ratio = Math.max(contrast(at(0.5), at(0.01)), contrast(at(0.5), at(0.99)));
+    if (ratio < 4.5) faults.add(`${theme}: "${text}" has a contrast of ${ratio.toFixed(1)}`);
+  }
+}
+
+// How much of an element, and of a margin round it, stands out from the page. It's given as the
+// thickness of a frame with that area. The focus is put out of the way, since it has its own mark.
+async function inkOf(selector) {
+  await waitToSee(selector);
+  const box = await page.run((selector) => {
+    document.activeElement.blur();
+    const { left, right, top, bottom } = document.querySelector(selector).getBoundingClientRect();
+    return { left: left - 4, right: right + 4, top: top - 4, bottom: bottom + 4 };
+  }, selector);
+  const [levels] = await photograph(page, [box]);
+  const ink = levels.filter((level) => contrast(level, theme === "dark" ? 0 : 1) >= 3);
+  return ink.length / scale ** 2 / (2 * (box.right - box.left + box.bottom - box.top));
+}
+
+async function expectMarked(selector, label) {
+  const before = await inkOf(selector);
+  await page.click(label);
+  if (await inkOf(selector) < before + 2) faults.add(`${theme}: "${label}" doesn't mark ${selector}`);
+}
+
+const radio = (label) => `label:has([aria-label="${label}"])`;
+
+async function playOffScript() {
+  await page.openOffScript();
+  await expectMarked(radio("Twist"), "Twist");
+  await expectMarked(radio("soup (Supper)"), "soup (Supper)");
+  await page.click("Mime it");
+  await expectMarked(".strip li", "Go back to panel 1");
+  await expectReadable(".pip[aria-current=true]");
+  await page.clickEach("Leave it", "Go to the hatch");
+  await expectMarked(".strip li", "Suspect panel 1");
+  await page.click("It was panel 1");
+  await expectReadable(".chart");
+  await expectReadable("[aria-selected=true]");
+  await page.clickEach("Start over", "Forget it all");
+}
+
+// The window is tall enough that nothing needs scrolling.
+await page.resize(1280, 1400, scale);
+for (theme of ["dark", "light"]) {
+  await page.send("Emulation.setEmulatedMedia", {
+    features: [
+      { name: "forced-colors", value: "active" },
+      { name: "prefers-color-scheme", value: theme },
+      { name: "prefers-reduced-motion", value: "reduce" },
+    ],
+  });
+  await playOffScript();
+}
+
+await page.kill();
+assert.equal(faults.size, 0, [...faults].join("\n"));
