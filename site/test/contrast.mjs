@@ -1,7 +1,7 @@
 #!/usr/bin/env node
-// In a high-contrast theme, whatever is picked has to be plainly marked, and the words readable.
+// In a high-contrast theme, whatever is picked has to be plainly marked, and all words readable.
 import assert from "node:assert/strict";
-import { openPage } from "./chromium.mjs";
+import { obviousMonday, openPage } from "./chromium.mjs";
 import { contrast, photograph, scale } from "./pixels.mjs";
 
 const page = await openPage();
@@ -65,23 +65,52 @@ async function expectMarked(selector, label) {
 
 const radio = (label) => `label:has([aria-label="${label}"])`;
 
-async function playOffScript() {
-  await page.openOffScript();
-  await expectMarked(radio("Twist"), "Twist");
-  await expectMarked(radio("soup (Supper)"), "soup (Supper)");
-  await page.click("Mime it");
-  await expectMarked(".strip li", "Go back to panel 1");
-  await expectReadable(".pip[aria-current=true]");
-  await page.clickEach("Leave it", "Go to the hatch");
-  await expectMarked(".strip li", "Suspect panel 1");
-  await page.click("It was panel 1");
-  await expectReadable(".chart");
-  await expectReadable("[aria-selected=true]");
-  await page.clickEach("Start over", "Forget it all");
+async function startOver() {
+  await page.click("Start over");
+  await expectReadable("dialog[open]");
+  await page.click("Forget it all");
+  await page.waitFor("a fresh start", () => document.querySelector(".chooser") && !document.querySelector(".strip"));
 }
 
-// The window is tall enough that nothing needs scrolling.
-await page.resize(1280, 1400, scale);
+// Between them, these two visit every screen, and make every kind of pick.
+async function playOffScript() {
+  await expectMarked("[role=tab]:last-of-type", "Off ScriptSomeday · new");
+  await expectReadable(".page");
+  await expectMarked(radio("Twist"), "Twist");
+  await expectMarked(radio("soup (Supper)"), "soup (Supper)");
+  await expectReadable(".page");
+  await page.click("Mime it");
+  await expectMarked(".strip li", "Go back to panel 1");
+  await expectReadable(".page");
+  await page.click("Leave it");
+  await expectMarked(".pip", "Panel 1: Twist");
+  await page.clickEach("Leave it", "Go to the hatch");
+  await expectMarked(".strip li", "Suspect panel 1");
+  await expectReadable(".page");
+  await page.click("It was panel 1");
+  await expectReadable(".page:has(.chart)");
+  await startOver();
+}
+
+async function playMonday() {
+  await expectMarked("[role=tab]", "The DripMonday · new");
+  await page.click("How to play");
+  await expectReadable("dialog[open]");
+  await page.click("Got it");
+  await page.play(obviousMonday.slice(0, 9));
+  await page.clickEach("Go back to panel 6", "Circle", "Correct it", "Which could mean this?");
+  await expectReadable(".page:has(.hinted):has(.stamp):has(.still-done)");
+  await expectMarked(radio("Cradle"), "Cradle");
+  await expectReadable(".page:has(.intended)");
+  await page.play(obviousMonday.slice(9));
+  await expectReadable(".page:has(.all-mimed)");
+  await page.click("Go to the hatch");
+  await expectReadable(".page:has(.guess)");
+  await page.click("We never parted");
+  await expectReadable(".page:has(.chart .apart)");
+  await startOver();
+}
+
 for (theme of ["dark", "light"]) {
   await page.send("Emulation.setEmulatedMedia", {
     features: [
@@ -90,7 +119,14 @@ for (theme of ["dark", "light"]) {
       { name: "prefers-reduced-motion", value: "reduce" },
     ],
   });
+
+  // Each window is tall enough that nothing needs scrolling. A phone has a chart of its own.
+  await page.resize(1280, 2200, scale);
   await playOffScript();
+  await playMonday();
+  await page.resize(390, 2200, scale);
+  await playOffScript();
+  await page.click("The DripMonday · new");
 }
 
 await page.kill();
