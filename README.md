@@ -65,6 +65,10 @@ Where the tickets were silent, these were decided:
 - The ending also names the lines that aren't across, and shows your record for the errand.
 - A deed moves up with its panel. If that's the one that's cut, the deed passes to the panel that takes its place, or to the new last panel if none does. There it's marked "Still done", unless that panel calls for it too.
 
+### On the screen and on paper
+
+- In a high-contrast theme, dark or light, whatever is picked is marked in the theme's highlight, and all words are in the theme's colors. The drawings and the chart's threads keep their own.
+
 ## What's proved
 
 The proofs cover the game's rules, for every run of gestures, corrections and cuts. They don't cover what the page draws, what its buttons do or what the browser keeps. "Where the proofs stop" has the details. A *reading* is what Noor takes a gesture to mean, and a *deed* is something that she physically does.
@@ -136,6 +140,7 @@ The save is in the storage area that outlasts a crash. Where that has no readabl
 - That the record survives a reload, and damage to a spacewalk or to another entry. That older saves open.
 - That a cut survives a reload, reaches a second tab, and can be made by keyboard.
 - That Off Script and the chart fit a phone 390 wide, where a tab's count of panels stays on one line, and that deeds at the window have one color.
+- That with forced colors, dark and light, each kind of pick is marked and the words on each screen have a contrast of 4.5. The script measures Chromium's own two themes, pixel by pixel.
 - That each script has at least three lines where a fair gesture is misread.
 - That over a third of each deed's mark is in sight, in each of her stances and each ending.
 - That the transcripts stay whole, level and side by side on paper. The test breaks two endings, of twelve lines and of five, into columns of 128 sizes, which Chromium does as it does sheets.

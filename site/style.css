@@ -74,6 +74,11 @@ hgroup p { max-width: 46rem; margin: 0.2rem 0 0; color: var(--mist) }
   .beside { grid-row: auto }
 }
 
+/* The theme has its own color for a button that's disabled, which fading would make unreadable. */
+@media (forced-colors: active) {
+  button:disabled { opacity: 1 }
+}
+
 @media print {
   :root { color-scheme: light }
   html, body { background: none }

@@ -68,3 +68,11 @@ footer .primary { flex: 1 1 5rem; max-width: 12rem; font-weight: 700 }
   .gestures { grid-template-columns: repeat(4, minmax(0, 1fr)); gap: 0.3rem }
   .name { font-size: 0.7rem }
 }
+
+/* A high-contrast theme replaces the gold, so what's picked takes the theme's own highlight. */
+@media (forced-colors: active) {
+  .tile:has(:checked), .meaning:has(:checked), li.intended { forced-color-adjust: none; border-color: Highlight; background: Highlight; color: HighlightText }
+  .tile:has(:checked) .name, .meaning:has(:checked) small { background: none; color: inherit }
+  .tile:has(:checked) .flag { background: Canvas; color: CanvasText }
+  .tile:has(:focus-visible), .meaning:has(:focus-visible) { outline-color: CanvasText }
+}

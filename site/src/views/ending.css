@@ -49,6 +49,11 @@ footer .primary { font-weight: 700 }
   .picture { --beats: 0; --drifts: 0 }
 }
 
+/* The words take the theme's color, so a line under each says whose thread is whose. */
+@media (forced-colors: active) {
+  .chart span { forced-color-adjust: none; border-bottom: 4px solid var(--voice); color: CanvasText }
+}
+
 /* The two versions stay side by side even on a phone, since that's the point of them. */
 @media screen and (max-width: 48rem) {
   header { grid-template-columns: minmax(0, 1fr) }

@@ -22,3 +22,7 @@
 @media (max-width: 40rem) {
   .choices { grid-template-columns: minmax(0, 1fr); gap: 0.3rem }
 }
+
+@media (forced-colors: active) {
+  .errand li :global(svg), .errand .said :global(svg) { color: CanvasText }
+}

@@ -26,6 +26,10 @@ h1 em { color: var(--gold) }
   .progress { white-space: nowrap }
 }
 
+@media (forced-colors: active) {
+  .walk small { color: inherit }
+}
+
 @media print {
   .walks, .tools { display: none }
   h1, h1 em { color: var(--ink) }

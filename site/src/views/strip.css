@@ -50,3 +50,10 @@ button.pip:hover { border-color: var(--orange) }
 @media (max-width: 56rem) {
   .pips { grid-template-columns: repeat(auto-fill, minmax(3.4rem, 1fr)) }
 }
+
+/* A high-contrast theme draws no shadows, and gives every border one color. */
+@media (forced-colors: active) {
+  li.marked { outline: 5px solid Highlight }
+  .pip[aria-current="true"], button.pip[aria-current="true"]:hover { border-color: Highlight; background: Highlight; color: HighlightText }
+  .pip.next { border: 2px solid Highlight }
+}

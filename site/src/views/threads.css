@@ -25,3 +25,11 @@ circle { fill: currentColor; stroke: currentColor; stroke-width: 3 }
   .wide-chart { display: none }
   .narrow-chart { display: block }
 }
+
+/* A high-contrast theme replaces the paper behind the chart, but none of the chart's own colors. */
+@media (forced-colors: active) {
+  text { fill: CanvasText }
+  .apart { fill: color-mix(in srgb, CanvasText 12%, Canvas) }
+  .rule { stroke: CanvasText }
+  .her-thread circle { fill: Canvas }
+}
