@@ -69,6 +69,12 @@ footer .primary { flex: 1 1 5rem; max-width: 12rem; font-weight: 700 }
   .name { font-size: 0.7rem }
 }
 
+/* A window this short, as at 400% zoom, has no room for a gesture above the bar. */
+@media (height < 24rem) {
+  .decide:has(.meanings), .decide.has-pick { position: static }
+  .tile input, .chooser:has(.meanings) .tile input { scroll-margin-bottom: 0 }
+}
+
 /* A high-contrast theme replaces the gold, so what's picked takes the theme's own highlight. */
 @media (forced-colors: active) {
   .tile:has(:checked), .meaning:has(:checked), li.intended { forced-color-adjust: none; border-color: Highlight; background: Highlight; color: HighlightText }

@@ -24,3 +24,8 @@ section { margin-top: 0.5rem }
   #heading { font-size: 1.6rem }
   .guess .primary { flex: 1 0 100% }
 }
+
+/* A window this short has no room for a panel's picture above the bar. */
+@media (height < 24rem) {
+  .guess { position: static }
+}
