@@ -9,6 +9,7 @@ function outOfSight(selector, canScroll) {
   const isInSight = (element) => {
     const { left, right, top, bottom } = element.getBoundingClientRect();
     if (left < 0 || right > document.documentElement.clientWidth) return false;
+    if (element.matches(".tile") && element.scrollWidth > element.clientWidth) return false;
 
     // The corners are round, so this tries the middle of each edge. A panel lies under its button.
     const [x, y] = [(left + right) / 2, (top + bottom) / 2];
