@@ -11,7 +11,9 @@ h2 small { display: block; margin-top: 0.2rem; color: var(--mist); font: 600 0.8
 
 .tile {
   position: relative;
-  display: block;
+  display: grid;
+  grid-template: auto 1fr / minmax(0, 1fr);
+  gap: 0;
   padding: 0.35rem 0 0;
   overflow: hidden;
   border: 2px solid transparent;
@@ -25,7 +27,7 @@ h2 small { display: block; margin-top: 0.2rem; color: var(--mist); font: 600 0.8
 .tile:has(:checked) { border-color: var(--gold); background: #31417a }
 .tile:has(:focus-visible), .meaning:has(:focus-visible) { outline: 2px solid var(--paper); outline-offset: 2px }
 .tile input, .meaning input { position: absolute; z-index: 1; inset: 0; width: 100%; height: 100%; margin: 0; opacity: 0; cursor: inherit }
-.name { display: block; padding: 0.15rem 0; background: var(--space); font-size: 0.8rem; font-weight: 600; text-align: center; white-space: nowrap }
+.name { display: block; align-content: center; padding: 0.15rem 0; background: var(--space); font-size: 0.8rem; font-weight: 600; text-align: center }
 .tile:has(:checked) .name { background: var(--gold); color: var(--ink) }
 .flag { position: absolute; top: 0; left: 0; padding: 0 0.35rem; border-bottom-right-radius: 6px; background: var(--teal); color: var(--ink); font-size: 0.7rem; font-weight: 700 }
 
