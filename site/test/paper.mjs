@@ -1,5 +1,6 @@
 #!/usr/bin/env node
-// On paper, the two transcripts have to stay level, and nothing may be printed over them.
+// On paper, the two transcripts have to stay level and with their headings, and nothing may be
+// printed over them.
 import assert from "node:assert/strict";
 import { obviousMonday, openPage } from "./chromium.mjs";
 
@@ -47,7 +48,34 @@ async function printEnding(lines) {
     }
   }
 
-  await page.send("Emulation.setEmulatedMedia", { media: "screen" });
+  await page.run(() => document.body.style.cssText = "");
+  await page.send("Emulation.setEmulatedMedia", { media: "" });
+}
+
+// A PDF's text is hard to read back, but its links aren't. So this makes links of both headings and
+// both first lines, and prints one sheet at a time until it finds any.
+async function printToPdf() {
+  await page.waitFor("the ending", () => document.querySelector(".transcripts") !== null);
+  await page.run(() => {
+    document.querySelectorAll(".transcripts :is(h3, li:first-child .words)").forEach((part, i) => {
+      const link = Object.assign(document.createElement("a"), { href: `/part-${i}` });
+      link.append(...part.childNodes);
+      part.append(link);
+    });
+  });
+
+  for (const [paper, paperWidth, paperHeight] of [["US Letter", 8.5, 11], ["A4", 8.27, 11.69]]) {
+    for (const landscape of [false, true]) {
+      let found = new Set();
+      for (let sheet = 1; found.size === 0; sheet++) {
+        const options = { paperWidth, paperHeight, landscape, pageRanges: `${sheet}` };
+        const { data } = await page.send("Page.printToPDF", options);
+        found = new Set(atob(data).match(/\/part-\d/g));
+      }
+
+      if (found.size < 4) faults.push(`on ${paper}${landscape ? " on its side" : ""}, a heading is left behind`);
+    }
+  }
 }
 
 await page.play(obviousMonday);
@@ -59,6 +87,18 @@ for (let panel = 0; panel < 5; panel++) {
   await page.clickEach("Twist", "turn it shut (The valve)", "Mime it");
 }
 await printEnding(5);
+
+// A chart of six topics pushes the transcripts down to the foot of a sheet.
+await page.clickEach("Start over", "Forget it all");
+await page.waitFor("a fresh start", () => document.querySelector(".picker") !== null);
+for (const meaning of [
+  "delicious (Supper)", "all fixed (The valve)", "a green thumb (Gerald)", "volume up (The radio)",
+  "are we all right? (Going home)", "will I be any good? (A child)",
+]) {
+  await page.clickEach("Thumbs up", meaning, "Mime it");
+}
+await page.clickEach("Go to the hatch", "We never parted");
+await printToPdf();
 
 await page.kill();
 assert.equal(faults.length, 0, faults.join("\n"));
