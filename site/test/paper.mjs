@@ -20,7 +20,15 @@ function faultsOnSheets(lines, width, height) {
 
   const [yours, hers, notes] = [".yours li", ".hers li", ".note"].map(measure);
   if (yours.length !== lines || hers.length !== lines) return [`a transcript hasn't ${lines} lines`];
-  return yours.flatMap((your, i) => {
+
+  // Each heading is whole, and just above the start of what it heads.
+  const headed = measure(".printout h3 + :not(ol), .printout h3 + ol > :first-child");
+  const stranded = measure(".printout h3").flatMap(({ top, bottom, pieces }, i) => {
+    const isKept = pieces.length === 1 && Math.floor(top / height) === Math.floor(headed[i].top / height);
+    return isKept && Math.abs(headed[i].top - bottom) < 10 ? [] : `on ${width} by ${height}, heading ${i + 1} is left behind`;
+  });
+
+  return stranded.concat(yours.flatMap((your, i) => {
     const her = hers[i];
     const below = i < lines - 1 ? [yours[i + 1], hers[i + 1]] : notes;
     const bottom = Math.max(your.bottom, her.bottom);
@@ -30,7 +38,7 @@ function faultsOnSheets(lines, width, height) {
       your.pieces.length + her.pieces.length > 2 && "is cut in two",
       below.some((next) => next.top < bottom - 1) && "is printed over",
     ].filter(Boolean).map((fault) => `on ${width} by ${height}, line ${i + 1} of ${lines} ${fault}`);
-  });
+  }));
 }
 
 const page = await openPage();
@@ -97,7 +105,7 @@ for (const meaning of [
 ]) {
   await page.clickEach("Thumbs up", meaning, "Mime it");
 }
-await page.clickEach("Go to the hatch", "We never parted");
+await printEnding(6);
 await printToPdf();
 
 await page.kill();
