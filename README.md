@@ -69,6 +69,7 @@ Where the tickets were silent, these were decided:
 
 - In a high-contrast theme, dark or light, whatever is picked is marked in the theme's highlight, and all words are in the theme's colors. The drawings and the chart's threads keep their own.
 - In any window from 320 by 256 up, each gesture, meaning and button can be scrolled wholly into sight. The bars of meanings and buttons stick to the foot of the window only if it's at least 384 high. A panel of the strip may be taller than the room that's left, and is then seen a part at a time.
+- On paper, the transcripts stay whole, level and side by side, and their headings are on the same sheet as their first lines.
 
 ## What's proved
 
@@ -145,7 +146,7 @@ The save is in the storage area that outlasts a crash. Where that has no readabl
 - That each control can be scrolled into sight, in thirty sizes of window from 320 by 256 up, and that the meanings and buttons stay in sight at 390 by 800 and 1280 by 800.
 - That each script has at least three lines where a fair gesture is misread.
 - That over a third of each deed's mark is in sight, in each of her stances and each ending.
-- That the transcripts stay whole, level and side by side on paper. The test breaks two endings, of twelve lines and of five, into columns of 128 sizes, which Chromium does as it does sheets.
+- That the transcripts stay whole, level and side by side on paper, with their headings. The test breaks three endings, of twelve, six and five lines, into columns of 128 sizes, which Chromium does as it does sheets. It also prints one of them to PDF, on US Letter and A4, either way up.
 
 The animation isn't tested.
 

@@ -76,7 +76,13 @@ footer .primary { font-weight: 700 }
   /* Subgrids slip and overlap where a sheet ends, so on paper all the lines are in one plain grid. */
   .transcripts { grid-auto-flow: column; grid-template: auto repeat(var(--lines), auto) / repeat(2, minmax(0, 1fr)); column-gap: 1.5rem }
   .transcripts section, ol { display: contents }
-  .transcripts h3 { break-after: avoid }
+  .yours :is(h3, li) { grid-column: 1 }
+  .hers :is(h3, li) { grid-column: 2 }
+
+  /* Chromium ignores break-after in a grid, so an empty box that can't break ties the first two rows. */
+  .transcripts::before { content: ""; grid-area: 1 / 1 / 3 / 3; break-inside: avoid }
+  .transcripts h3 { grid-row: 1 }
+  .transcripts li:first-child { grid-row: 2 }
   ol li, .chart, .note { break-inside: avoid }
   footer, details { display: none }
 }
