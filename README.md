@@ -67,7 +67,7 @@ Where the tickets were silent, these were decided:
 
 ### On the screen and on paper
 
-- In a high-contrast theme, dark or light, whatever is picked is marked in the theme's highlight, and all words are in the theme's colors. The drawings and the chart's threads keep their own.
+- In a high-contrast theme, dark or light, whatever is picked is marked in the theme's highlight, and all words are in the theme's colors. The drawings and the chart's threads keep their own, and so does a printout.
 - In any window from 320 by 256 up, each gesture, meaning and button can be scrolled wholly into sight. The bars of meanings and buttons stick to the foot of the window only if it's at least 384 high. A panel of the strip may be taller than the room that's left, and is then seen a part at a time.
 - On paper, the transcripts stay whole, level and side by side, and their headings are on the same sheet as their first lines.
 
@@ -142,7 +142,7 @@ The save is in the storage area that outlasts a crash. Where that has no readabl
 - That the record survives a reload, and damage to a spacewalk or to another entry. That older saves open.
 - That a cut survives a reload, reaches a second tab, and can be made by keyboard.
 - That Off Script and the chart fit a phone 390 wide, where a tab's count of panels stays on one line, and that deeds at the window have one color.
-- That with forced colors, dark and light, each kind of pick is marked and the words on each screen have a contrast of 4.5. The script measures Chromium's own two themes, pixel by pixel.
+- That with forced colors, dark and light, each kind of pick is marked and the words on each screen have a contrast of 4.5. The script measures Chromium's own two themes, pixel by pixel, and checks that neither changes the printout.
 - That each control can be scrolled into sight, in thirty sizes of window from 320 by 256 up, and that the meanings and buttons stay in sight at 390 by 800 and 1280 by 800.
 - That each script has at least three lines where a fair gesture is misread.
 - That over a third of each deed's mark is in sight, in each of her stances and each ending.

@@ -65,6 +65,26 @@ async function expectMarked(selector, label) {
 
 const radio = (label) => `label:has([aria-label="${label}"])`;
 
+const forceColors = (value) => page.send("Emulation.setEmulatedMedia", {
+  features: [
+    { name: "forced-colors", value },
+    { name: "prefers-color-scheme", value: theme },
+    { name: "prefers-reduced-motion", value: "reduce" },
+  ],
+});
+
+// Paper is white in any theme, so the theme mustn't change what's drawn on it.
+async function expectOrdinaryPrintout() {
+  const drawings = [];
+  for (const value of ["none", "active"]) {
+    await forceColors(value);
+    const pdf = Buffer.from((await page.send("Page.printToPDF")).data, "base64").toString("latin1");
+    drawings.push(pdf.match(/\bstream\n.*?\nendstream/gs).join());
+  }
+
+  if (drawings[0] !== drawings[1]) faults.add(`${theme}: the theme changes the printout`);
+}
+
 async function startOver() {
   await page.click("Start over");
   await expectReadable("dialog[open]");
@@ -108,17 +128,12 @@ async function playMonday() {
   await expectReadable(".page:has(.guess)");
   await page.click("We never parted");
   await expectReadable(".page:has(.chart .apart)");
+  await expectOrdinaryPrintout();
   await startOver();
 }
 
 for (theme of ["dark", "light"]) {
-  await page.send("Emulation.setEmulatedMedia", {
-    features: [
-      { name: "forced-colors", value: "active" },
-      { name: "prefers-color-scheme", value: theme },
-      { name: "prefers-reduced-motion", value: "reduce" },
-    ],
-  });
+  await forceColors("active");
 
   // Each window is tall enough that nothing needs scrolling. A phone has a chart of its own.
   await page.resize(1280, 2200, scale);

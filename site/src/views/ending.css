@@ -50,7 +50,7 @@ footer .primary { font-weight: 700 }
 }
 
 /* The words take the theme's color, so a line under each says whose thread is whose. */
-@media (forced-colors: active) {
+@media screen and (forced-colors: active) {
   .chart span { forced-color-adjust: none; border-bottom: 4px solid var(--voice); color: CanvasText }
 }
 

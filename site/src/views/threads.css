@@ -27,7 +27,7 @@ circle { fill: currentColor; stroke: currentColor; stroke-width: 3 }
 }
 
 /* A high-contrast theme replaces the paper behind the chart, but none of the chart's own colors. */
-@media (forced-colors: active) {
+@media screen and (forced-colors: active) {
   text { fill: CanvasText }
   .apart { fill: color-mix(in srgb, CanvasText 12%, Canvas) }
   .rule { stroke: CanvasText }
