@@ -123,21 +123,21 @@ pub spec fn shows_misreading(outcome: Outcome) -> Bool { outcome is :missed | :p
 
 // What happens once you're inside.
 pub table epilogue(matter: Matter, outcome: Outcome) -> Str {
-  :home  | :missed => "She is talking before you even have your helmet off. It takes you both a minute to notice that it's about something else."
-  :home  | :partly => "She doesn't wait for you to get your helmet off. “I got that you're leaving,” she says. “Then you lost me. Do the rest again, with your mouth.”"
-  :home | :untold => "She helps you off with your helmet. “Clear as a bell,” she says. “Was that everything?” You have still to tell her, in so many words, that you're leaving."
-  :home | :unfinished => "She helps you off with your helmet. “So you're leaving,” she says. “I followed every word. And you have more to tell me, haven't you? Take your time.”"
-  :home  | :wholly => "She doesn't wait for you to get your helmet off. “Friday,” she says. “You might have picked a longer week.”"
-  :child | :missed => "You come through the hatch holding out the photograph. She studies it kindly. “Sweet,” she says. “Whose is she?”"
-  :child | :partly => "She's hugging you before the hatch is fully open. “A daughter!” she says. “And then something else, which I'm afraid I just agreed to.”"
-  :child | :untold => "“I followed every word,” says Noor, rather proudly. The photograph is in your pocket. You have still to tell her, in so many words, about your daughter."
+  :home  | :missed     => "She is talking before you even have your helmet off. It takes you both a minute to notice that it's about something else."
+  :home  | :partly     => "She doesn't wait for you to get your helmet off. “I got that you're leaving,” she says. “Then you lost me. Do the rest again, with your mouth.”"
+  :home  | :untold     => "She helps you off with your helmet. “Clear as a bell,” she says. “Was that everything?” You have still to tell her, in so many words, that you're leaving."
+  :home  | :unfinished => "She helps you off with your helmet. “So you're leaving,” she says. “I followed every word. And you have more to tell me, haven't you? Take your time.”"
+  :home  | :wholly     => "She doesn't wait for you to get your helmet off. “Friday,” she says. “You might have picked a longer week.”"
+  :child | :missed     => "You come through the hatch holding out the photograph. She studies it kindly. “Sweet,” she says. “Whose is she?”"
+  :child | :partly     => "She's hugging you before the hatch is fully open. “A daughter!” she says. “And then something else, which I'm afraid I just agreed to.”"
+  :child | :untold     => "“I followed every word,” says Noor, rather proudly. The photograph is in your pocket. You have still to tell her, in so many words, about your daughter."
   :child | :unfinished => "She's hugging you before the hatch is fully open. “A daughter!” she says. “That came through beautifully. And you have more to tell me, I can see. Start talking.”"
-  :child | :wholly => "She's waiting at the hatch. “You'll be terrible for a month,” she says, “and then you'll be wonderful. Show me the photograph.”"
-  :us    | :missed => "You float in with your heart going like a pump. “Good talk,” says Noor. “I think I got most of it.”"
-  :us    | :partly => "She doesn't quite look at you. “There was one part that I'm fairly sure of,” she says. “I'd like to hear it anyway.”"
-  :us | :untold => "“We're getting good at this,” says Noor. She's right, so you can't blame the glass. You have still to tell her, in so many words, that you love her."
-  :us | :unfinished => "She takes your helmet, and holds on to it. “You love me,” she says. “That was perfectly clear. If you have more to tell me, I'm not going anywhere.”"
-  :us    | :wholly => "For a while, neither of you says anything, though you finally can. “Second week,” says Noor. “I was slower than you.”"
+  :child | :wholly     => "She's waiting at the hatch. “You'll be terrible for a month,” she says, “and then you'll be wonderful. Show me the photograph.”"
+  :us    | :missed     => "You float in with your heart going like a pump. “Good talk,” says Noor. “I think I got most of it.”"
+  :us    | :partly     => "She doesn't quite look at you. “There was one part that I'm fairly sure of,” she says. “I'd like to hear it anyway.”"
+  :us    | :untold     => "“We're getting good at this,” says Noor. She's right, so you can't blame the glass. You have still to tell her, in so many words, that you love her."
+  :us    | :unfinished => "She takes your helmet, and holds on to it. “You love me,” she says. “That was perfectly clear. If you have more to tell me, I'm not going anywhere.”"
+  :us    | :wholly     => "For a while, neither of you says anything, though you finally can. “Second week,” says Noor. “I was slower than you.”"
 }
 
 pub fn Story.next(self) -> Story? { Story.all.get(Int(self) + 1) }
