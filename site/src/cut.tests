@@ -2,15 +2,14 @@
 import test_tabs { BrowserTab, css, open_tab, role }
 import ./errands { Errand }
 import ./helpers {
-  Said, choose, cut_panel, finish, gestures_in_strip, marks_in, marks_on_stage, open_off_script,
-  play, resay, say, valve_and_home,
+  Said, choose, cut_panel, forget_it_all, gestures_in_strip, go_inside, hear_save, marks_in,
+  marks_on_stage, miss_save, open_off_script, play, progress, resay, saved_text, say, score,
+  standing, valve_and_home,
 }
 import ./replies { reply_to }
 
 with test_tabs
 
-fn go_inside(tab: BrowserTab) { finish(tab, []) }
-fn score(tab: BrowserTab) -> List<Text> { tab.texts(css(".score dd")) }
 fn reconsidered(tab: BrowserTab) -> List<Text> { tab.texts(css(".strip .rethought .panel-number")) }
 
 fn expect_choosing(tab: BrowserTab, panel: Int) {
@@ -38,9 +37,8 @@ test "cutting a wasted panel brings the errand down to par" {
   go_inside(tab)
   expect score(tab) == ["Done", "3 of 3 lines", "6 of 6 panels", "1"]
   expect tab.is_visible("The errand is done in 6 panels. Par is 6.")
-  tab.click("Start over")
-  tab.click("Forget it all")
-  expect tab.texts(css(".standing p"))[1..]
+  forget_it_all(tab)
+  expect standing(tab)[1..]
     == ["Your record for this errand is 6 panels.", "1 of 63 errands done, and 1 at par."]
 }
 
@@ -94,7 +92,7 @@ test "cutting the panel that steered her makes a parting" {
   tab.click("What would have worked?")
   expect tab.texts(css(".why details p")) == ["Point and then Flutter."]
   expect score(tab) == ["Not done", "0 of 3 lines", "0 of 1 panel", "1"]
-  expect tab.texts(css(".walk small"))[3] == "Someday · misread"
+  expect progress(tab)[3] == "Someday · misread"
 }
 
 test "a cut frees the twelfth panel in every tab, and drops what was picked" {
@@ -163,13 +161,13 @@ test "the stage tells of a deed that a cut prompts in an earlier panel than the 
 test "a tab that missed a cut doesn't cut the panel that has moved into that place" {
   tab = open_off_script()
   say(tab, valve_and_home[..3])
-  seen = tab.stored(:unsent, "logbook")
+  seen = saved_text(tab)
   cut_panel(tab, 2)
-  newest = tab.stored(:unsent, "logbook")
-  tab.store(:unsent, "logbook", seen)
-  tab.store(:unsent, "logbook", newest, is_heard: false)
+  newest = saved_text(tab)
+  hear_save(tab, seen)
+  miss_save(tab, newest)
   cut_panel(tab, 2)
-  expect tab.stored(:unsent, "logbook") == newest and gestures_in_strip(tab) == ["Point", "Twist"]
+  expect saved_text(tab) == newest and gestures_in_strip(tab) == ["Point", "Twist"]
   expect tab.count(css(".rethink")) == 0
   expect_choosing(tab, 3)
 }
@@ -187,13 +185,13 @@ test "a tab at the hatch that missed a cut can't guess a panel that's gone" {
   tab = open_off_script()
   say(tab, valve_and_home[..3])
   tab.click("Go to the hatch")
-  seen = tab.stored(:unsent, "logbook")
+  seen = saved_text(tab)
   tab.click("Back to the window")
   cut_panel(tab, 3)
   tab.click("Go to the hatch")
-  newest = tab.stored(:unsent, "logbook")
-  tab.store(:unsent, "logbook", seen)
-  tab.store(:unsent, "logbook", newest, is_heard: false)
+  newest = saved_text(tab)
+  hear_save(tab, seen)
+  miss_save(tab, newest)
   tab.click("Suspect panel 3")
   tab.click("It was panel 3")
   expect gestures_in_strip(tab) == ["Point", "Flutter"] and tab.is_disabled("Pick a panel")

@@ -1,13 +1,12 @@
-import test_tabs { BrowserTab, css, open_blank_tab, open_tab }
+import test_tabs { css, open_blank_tab, open_tab }
 import ./gestures { Gesture }
 import ./helpers {
-  correct, finish, gestures_in_strip, marks_on_stage, obvious_monday, open_off_script, open_story,
-  play, say, solution, forget_it_all, valve_and_soar,
+  correct, finish, forget_it_all, gestures_in_strip, hear_save, marks_on_stage, miss_save,
+  obvious_monday, open_off_script, open_story, play, progress, saved_text, say, solution,
+  valve_and_soar,
 }
 
 with test_tabs
-
-fn progress(tab: BrowserTab) -> List<Text> { tab.texts(css(".walk small")) }
 
 test "all three spacewalks can be played through, one after another" {
   set_time_limit(120s)
@@ -66,8 +65,7 @@ test "a save from the first version is carried forward, and doesn't come back af
   play(tab, [:flutter])
   tab.reload()
   expect gestures_in_strip(tab) == ["Point", "Flutter"] and marks_on_stage(tab) == [:heated_soup]
-  tab.click("Start over")
-  tab.click("Forget it all")
+  forget_it_all(tab)
   tab.reload()
   expect progress(tab) == ["Monday · new", "Tuesday · 1 of 12", "Thursday · new", "Someday · new"]
 }
@@ -111,8 +109,7 @@ test "starting over asks first, and forgets only that spacewalk" {
   tab.click("Start over")
   tab.click("Cancel")
   expect marks_on_stage(tab) == [:shut_valve]
-  tab.click("Start over")
-  tab.click("Forget it all")
+  forget_it_all(tab)
   expect marks_on_stage(tab).is_empty()
   expect progress(tab) == ["Monday · 1 of 12", "Tuesday · new", "Thursday · new", "Someday · new"]
 }
@@ -121,13 +118,11 @@ test "starting over in a tab that missed two panels only shows them, and works t
   first = open_tab("/")
   second = open_tab("/")
   play(first, [:point, :flutter])
-  two_panels = first.stored(:unsent, "logbook")
+  two_panels = saved_text(first)
   play(second, [:pinch, :twist])
-
-  // This leaves the first tab as it would be if it had missed those two saves.
-  four_panels = first.stored(:unsent, "logbook")
-  first.store(:unsent, "logbook", two_panels)
-  first.store(:unsent, "logbook", four_panels, is_heard: false)
+  four_panels = saved_text(first)
+  hear_save(first, two_panels)
+  miss_save(first, four_panels)
   expect gestures_in_strip(first) == ["Point", "Flutter"]
 
   forget_it_all(first)
@@ -169,14 +164,13 @@ test "two tabs share one conversation, and neither undoes what the other had her
   expect gestures_in_strip(first) == ["Point"] and marks_on_stage(first) == [:heated_soup]
 
   second.click("Go back to panel 1")
-  first.click("Start over")
-  first.click("Forget it all")
+  forget_it_all(first)
   expect second.is_visible("Panel 1 of 12")
 }
 
 test "a tab that missed another's save doesn't write over its deeds" {
   tab = open_tab("/")
-  tab.store(:unsent, "logbook", first_version_save, is_heard: false)
+  miss_save(tab, first_version_save)
   if each(true, false) {
     open_story(tab, "Gerald")
     play(tab, [:cradle])
@@ -191,7 +185,7 @@ test "a tab that missed another's save doesn't write over its deeds" {
 
 test "a tab that missed another's gesture doesn't mime over it" {
   tab = open_tab("/")
-  tab.store(:unsent, "logbook", first_version_save, is_heard: false)
+  miss_save(tab, first_version_save)
   play(tab, [:flutter])
   expect gestures_in_strip(tab) == ["Point"] and tab.is_visible("Panel 2 of 12")
 }
@@ -199,7 +193,7 @@ test "a tab that missed another's gesture doesn't mime over it" {
 test "a tab that missed another's fresh start shows the newer conversation" {
   tab = open_tab("/")
   play(tab, obvious_monday[..4])
-  tab.store(:unsent, "logbook", first_version_save, is_heard: false)
+  miss_save(tab, first_version_save)
   play(tab, [:thumb])
   expect gestures_in_strip(tab) == ["Point"] and marks_on_stage(tab) == [:heated_soup]
   expect tab.texts(css("#stage .panel-number")) == ["1"] and tab.is_visible("Panel 2 of 12")
@@ -208,12 +202,8 @@ test "a tab that missed another's fresh start shows the newer conversation" {
 test "a save that breaks the rules is set aside, and the game starts fresh" {
   tab = open_tab("/")
   play(tab, [:point])
-  text = tab.stored(:unsent, "logbook") else panic("nothing was saved")
-  tab.store(
-    :unsent,
-    "logbook",
-    each("nonsense", text.replace("window", "hatch"), text.replace("supper", "us")),
-  )
+  text = saved_text(tab) else panic("nothing was saved")
+  hear_save(tab, each("nonsense", text.replace("window", "hatch"), text.replace("supper", "us")))
   tab.reload()
   expect tab.is_visible("Panel 1 of 12")
 }
@@ -226,7 +216,7 @@ test "a save with impossible deeds or too many panels is set aside too" {
     (`"point"`, List.filled(13, `"point"`).join(",")),
   )
   tab = open_tab("/")
-  tab.store(:unsent, "logbook", first_version_save.replace(sound, broken))
+  hear_save(tab, first_version_save.replace(sound, broken))
   tab.reload()
   expect tab.is_visible("Panel 1 of 12")
 }

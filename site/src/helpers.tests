@@ -110,9 +110,34 @@ pub fn forget_it_all(tab: BrowserTab) {
 
 pub fn gestures_in_strip(tab: BrowserTab) -> List<Text> { tab.texts(css(".strip .gesture")) }
 
-// Plays every panel, and goes inside with the guess that you never parted.
-pub fn finish(tab: BrowserTab, gestures: [Gesture]) {
-  play(tab, gestures)
+// Goes in by the hatch, with the guess that you never parted.
+pub fn go_inside(tab: BrowserTab) {
   tab.click("Go to the hatch")
   tab.click("We never parted")
+}
+
+// Mimes a whole script, and goes inside.
+pub fn finish(tab: BrowserTab, gestures: [Gesture; 12]) {
+  play(tab, gestures)
+  go_inside(tab)
+}
+
+// The repair, the other thing, agreement and corrections.
+pub fn score(tab: BrowserTab) -> List<Text> { tab.texts(css(".score dd")) }
+
+// What the masthead says under each spacewalk's title.
+pub fn progress(tab: BrowserTab) -> List<Text> { tab.texts(css(".walk small")) }
+
+// The par and the record, as they're shown with the choice of errand.
+pub fn standing(tab: BrowserTab) -> List<Text> { tab.texts(css(".standing p")) }
+
+pub fn saved_text(tab: BrowserTab) -> Text? { tab.stored(:unsent, "logbook") }
+
+// Replaces the save as another tab would. This tab hears of it, and shows it.
+pub fn hear_save(tab: BrowserTab, text: Text?) { tab.store(:unsent, "logbook", text) }
+
+// Replaces the save without this tab's hearing of it, as happens while a tab is frozen. So the tab
+// is out of date, and goes on showing the last save that it heard of.
+pub fn miss_save(tab: BrowserTab, text: Text?) {
+  tab.store(:unsent, "logbook", text, is_heard: false)
 }

@@ -4,19 +4,14 @@ import test_tabs { BrowserTab, css, open_tab, role }
 import ./errands { Errand, Matter }
 import ./gestures { Gesture }
 import ./helpers {
-  choose, finish, gestures_in_strip, marks_on_stage, open_story, open_off_script, resay, say,
-  solution, forget_it_all, valve_and_home, valve_and_soar,
+  choose, forget_it_all, gestures_in_strip, go_inside, hear_save, marks_on_stage, open_off_script,
+  open_story, progress, resay, say, score, solution, standing, valve_and_home, valve_and_soar,
 }
 import ./noor
 import ./stories { Outcome, Story, epilogue }
 import ./walk { Walk }
 
 with test_tabs
-
-fn go_inside(tab: BrowserTab) { finish(tab, []) }
-fn score(tab: BrowserTab) -> List<Text> { tab.texts(css(".score dd")) }
-
-fn standing(tab: BrowserTab) -> List<Text> { tab.texts(css(".standing p")) }
 
 fn expect_parting(tab: BrowserTab, panel: Int, advice: Str) {
   expect tab.texts(css("#heading")) == ["You parted ways at panel {panel}."]
@@ -226,12 +221,11 @@ const eleven_panels = `{"walks":[{"story":"drip","conversation":{"opening":"supp
 
 test "an older save opens with Monday as it was, and Off Script new" {
   tab = open_tab("/")
-  tab.store(:unsent, "logbook", eleven_panels)
+  hear_save(tab, eleven_panels)
   tab.reload()
   expect gestures_in_strip(tab).size == 11 and marks_on_stage(tab) == [:shut_valve, :pulled_alarm]
   expect tab.is_visible("Panel 12 of 12") and not tab.is_visible("Go to the hatch")
-  expect tab.texts(css(".walk small"))
-    == ["Monday · 11 of 12", "Tuesday · new", "Thursday · new", "Someday · new"]
+  expect progress(tab) == ["Monday · 11 of 12", "Tuesday · new", "Thursday · new", "Someday · new"]
   open_story(tab, "Off Script")
   expect standing(tab)[2] == "0 of 63 errands done, and 0 at par."
 }
@@ -287,7 +281,7 @@ test "the four tabs fit a phone, even with their longest labels" {
 
   tab = open_tab("/")
   tab.resize(390, 800)
-  tab.store(:unsent, "logbook", "\{\"walks\":[{walks.join(",")}]}")
+  hear_save(tab, "\{\"walks\":[{walks.join(",")}]}")
   expect tab.count(css(".walk small"), showing: "understood") == 4
   expect_within(tab, ".walk", 390.0, 800.0)
   expect not tab.overflows_horizontally(css(".walks, [role=tab]"))

@@ -6,8 +6,8 @@ import ./deeds { Deed }
 import ./errands { Errand }
 import ./gestures { Gesture }
 import ./helpers {
-  choose, correct, cut_panel, finish, gestures_in_strip, open_story, play, resay, say, solution,
-  story_of,
+  choose, correct, cut_panel, forget_it_all, gestures_in_strip, go_inside, hear_save, open_story,
+  play, resay, saved_text, say, score, solution, story_of,
 }
 import ./meanings { Meaning, Topic }
 import ./noor { reading }
@@ -105,12 +105,12 @@ test "in every panel of every story, she answers the gesture and not the line" {
   open_story(tab, story_of(script).title)
   var so_far = scripted(script)
   for panel, right in solution(script) {
-    save = tab.stored(:unsent, "logbook")
+    save = saved_text(tab)
     for gesture in Gesture.all {
       var model = copy so_far
       mime_next(tab, edit model, gesture)
       expect_answers(tab, model, panel)
-      tab.store(:unsent, "logbook", save)
+      hear_save(tab, save)
     }
 
     mime_next(tab, edit so_far, right)
@@ -174,14 +174,13 @@ fn expect_ending(tab: BrowserTab, model: Model) {
       "It was the same conversation."
     },
   ]
-  expect tab.texts(css(".score dd"))[2..] == [
+  expect score(tab)[2..] == [
     "{panels - apart.size} of {panels} {if panels == 1 { "panel" } else { "panels" }}",
     "{model.corrections}",
   ]
 
   deeds = model.deeds_through(11)
-  expect tab.texts(css(".score dd"))[0]
-    == if deeds.has(model.errand.repair.deed) { "Done" } else { "Not done" }
+  expect score(tab)[0] == if deeds.has(model.errand.repair.deed) { "Done" } else { "Not done" }
   expect_marks(tab, ".ending .picture", deeds)
   expect tab.texts(css(".aftermath li"))
     == deeds.map(deed => if (meant + model.ever_said).has(deed.cause) {
@@ -243,8 +242,7 @@ fn take_step(tab: BrowserTab, edit model: Model, step: Step, panel: Int, gesture
       model.spot = :inside
     }
     :start_over => {
-      tab.click("Start over")
-      tab.click("Forget it all")
+      forget_it_all(tab)
       model = scripted(model.known_script())
       expect_page(tab, model)
       mime_next(tab, edit model, gesture)
@@ -357,7 +355,7 @@ fn expect_errand_ending(tab: BrowserTab, model: Model, fewest: Int?) {
   expect_ending(tab, model)
   matter = model.errand.matter
   across = model.across(matter.lines)
-  expect tab.texts(css(".score dd"))[1] == "{across} of 3 lines"
+  expect score(tab)[1] == "{across} of 3 lines"
   outcome: Outcome = if across == 3 {
     :wholly
   } else if model.said == model.understood() {
@@ -397,7 +395,7 @@ test "off script, two tabs agree with the model" {
 
   fewest = model.gestures.size
   expect model.is_errand_done()
-  finish(tabs[0], [])
+  go_inside(tabs[0])
   expect_errand_ending(tabs[1], model, fewest)
   for move in moves {
     (tab, other) = if rng.below(2) == 0 { (tabs[0], tabs[1]) } else { (tabs[1], tabs[0]) }
@@ -406,7 +404,7 @@ test "off script, two tabs agree with the model" {
     gesture = if move == :reword { model.gestures[panel] } else { Gesture.all[rng.below(12)] }
     say_at(tab, edit model, panel, gesture, reading(gesture, Topic.all[rng.below(7)]))
     expect_page(other, model)
-    finish(other, [])
+    go_inside(other)
     expect_errand_ending(tab, model, fewest)
   }
 }
@@ -438,7 +436,7 @@ test "off script, two tabs agree with the model through any cuts" {
     spared = if game % 2 == 0 and model.gestures.size > par { par } else { 0 }
     cut_at(tab, edit model, spared + rng.below(model.gestures.size - spared))
     expect_page(other, model)
-    finish(other, [])
+    go_inside(other)
     if model.is_errand_done() { fewest = model.gestures.size }
     expect_errand_ending(tab, model, fewest)
     tab.click("Back to the window")

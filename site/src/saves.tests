@@ -1,14 +1,12 @@
 import json
 import test_tabs { BrowserTab, css, open_tab }
 import ./helpers {
-  correct, cut_panel, finish, forget_it_all, gestures_in_strip, marks_on_stage, obvious_monday,
-  open_story, play, resay, say, valve_and_home,
+  correct, cut_panel, forget_it_all, gestures_in_strip, go_inside, hear_save, marks_on_stage,
+  miss_save, obvious_monday, open_story, play, progress, resay, saved_text, say, valve_and_home,
 }
 import ./walk { Walk }
 
 with test_tabs
-
-fn saved_text(tab: BrowserTab) -> Text? { tab.stored(:unsent, "logbook") }
 
 // Plays Monday to each kind of screen, and then afresh, and returns the save at each.
 fn saves_along_the_way(tab: BrowserTab) -> List<Text?> {
@@ -23,8 +21,7 @@ fn saves_along_the_way(tab: BrowserTab) -> List<Text?> {
   found.push(saved_text(tab))
   tab.click("We never parted")
   found.push(saved_text(tab))
-  tab.click("Start over")
-  tab.click("Forget it all")
+  forget_it_all(tab)
   play(tab, [:circle])
   found.push(saved_text(tab))
   found
@@ -51,12 +48,12 @@ test "whatever a tab has missed, its next move only brings it up to date" {
   tab = open_tab("/")
   texts = saves_along_the_way(tab)
   for newest in texts {
-    tab.store(:unsent, "logbook", newest)
+    hear_save(tab, newest)
     up_to_date = tab.screen()
     for seen in texts {
       if seen == newest { continue }
-      tab.store(:unsent, "logbook", seen)
-      tab.store(:unsent, "logbook", newest, is_heard: false)
+      hear_save(tab, seen)
+      miss_save(tab, newest)
       make_a_move(tab, goes_back)
       expect saved_text(tab) == newest and tab.screen() == up_to_date
     }
@@ -73,7 +70,7 @@ fn saves_off_script(tab: BrowserTab) -> List<Text?> {
   found.push(saved_text(tab))
   cut_panel(tab, 3)
   found.push(saved_text(tab))
-  finish(tab, [])
+  go_inside(tab)
   found.push(saved_text(tab))
   forget_it_all(tab)
   say(tab, valve_and_home[..1])
@@ -90,13 +87,13 @@ test "starting over throws away only a spacewalk that's still as it was shown" {
   tab = open_tab("/")
   texts = if each(true, false) { saves_along_the_way(tab) } else { saves_off_script(tab) }
   for newest in texts {
-    tab.store(:unsent, "logbook", newest)
+    hear_save(tab, newest)
     up_to_date = tab.screen()
     for seen in texts {
-      tab.store(:unsent, "logbook", seen)
-      if hears == :not_at_all { tab.store(:unsent, "logbook", newest, is_heard: false) }
+      hear_save(tab, seen)
+      if hears == :not_at_all { miss_save(tab, newest) }
       tab.click("Start over")
-      if hears == :while_asking { tab.store(:unsent, "logbook", newest) }
+      if hears == :while_asking { hear_save(tab, newest) }
       tab.click("Forget it all")
       if seen == newest {
         expect tab.texts(css("[aria-selected=true] .progress")) == ["new"]
@@ -113,11 +110,10 @@ test "damage to Monday's save doesn't lose Tuesday" {
   open_story(tab, "Gerald")
   play(tab, [:cradle, :circle])
   damaged = (saved_text(tab) else panic("nothing was saved")).replace("supper", "us")
-  tab.store(:unsent, "logbook", damaged)
+  hear_save(tab, damaged)
   tab.reload()
   expect gestures_in_strip(tab) == ["Cradle", "Circle"] and marks_on_stage(tab) == [:picked_tomato]
-  expect tab.texts(css(".walk small"))
-    == ["Monday · new", "Tuesday · 2 of 12", "Thursday · new", "Someday · new"]
+  expect progress(tab) == ["Monday · new", "Tuesday · 2 of 12", "Thursday · new", "Someday · new"]
 
   // The next save leaves the damaged spacewalk out, and the text that had it is set aside.
   play(tab, [:wrist])
@@ -154,7 +150,7 @@ test "any damage to any spacewalk's save leaves the others as they were" {
     (sound, too_early.replace(`"window"`, `"hatch"`)),
   ] {
     texts[Int(story)] = sound.replace(part, damage)
-    tab.store(:unsent, "logbook", "\{\"walks\":[{texts.join(",")}]}")
+    hear_save(tab, "\{\"walks\":[{texts.join(",")}]}")
     for other in Story.all {
       open_story(tab, other.title)
       expect gestures_in_strip(tab) == if other == story { [] } else { ["Twist", "Palm on glass"] }

@@ -1,6 +1,8 @@
 import test_tabs { css, open_tab }
 import ../gestures { Gesture }
-import ../helpers { correct, finish, marks_in, marks_on_stage, obvious_monday, play, solution }
+import ../helpers {
+  correct, finish, go_inside, marks_in, marks_on_stage, obvious_monday, play, score, solution,
+}
 
 with test_tabs
 
@@ -45,7 +47,7 @@ test "the ending prints both understandings, with the same gestures in the same 
 test "the ending gives the score, the reason and the damage" {
   tab = open_tab("/")
   finish(tab, obvious_monday)
-  expect tab.texts(css(".score dd")) == ["Done", "2 of 6 lines", "8 of 12 panels", "0"]
+  expect score(tab) == ["Done", "2 of 6 lines", "8 of 12 panels", "0"]
   expect tab.has_text(css(".epilogue"), "it's about something else")
   expect tab.is_visible("She was thinking about the valve, where Soar means “spraying away”.")
   expect not tab.is_visible("Circle.")
@@ -65,10 +67,10 @@ test "going back out to correct it mends the transcript, but not the alarm" {
   tab.click("Circle")
   tab.click("Correct it")
   correct(tab, 10, :flutter)
-  finish(tab, [])
+  go_inside(tab)
   expect tab.texts(css("#heading")) == ["It was the same conversation."]
   expect tab.texts(css(".yours .words")) == tab.texts(css(".hers .words"))
-  expect tab.texts(css(".score dd")) == ["Done", "6 of 6 lines", "12 of 12 panels", "2"]
+  expect score(tab) == ["Done", "6 of 6 lines", "12 of 12 panels", "2"]
   expect tab.count(css(".aftermath .deed")) == 2 and tab.count(css(".why")) == 0
 }
 
@@ -77,15 +79,15 @@ test "news that only half got through has its own ending, with her deeds still i
   var gestures = solution(:drip)
   gestures[8] = :thumb
   finish(tab, gestures)
-  expect tab.texts(css(".score dd")) == ["Done", "5 of 6 lines", "11 of 12 panels", "0"]
+  expect score(tab) == ["Done", "5 of 6 lines", "11 of 12 panels", "0"]
   expect tab.has_text(css(".epilogue"), "Then you lost me.")
   expect marks_in(tab, ".picture") == [:shut_valve, :inked_calendar]
 }
 
 test "twelve thumbs up repair nothing" {
   tab = open_tab("/")
-  finish(tab, List.filled(12, Gesture.thumb))
-  expect tab.texts(css(".score dd")) == ["Not done", "0 of 6 lines", "0 of 12 panels", "0"]
+  finish(tab, [Gesture.thumb; 12])
+  expect score(tab) == ["Not done", "0 of 6 lines", "0 of 12 panels", "0"]
   expect tab.is_visible("Nothing. She never lifted a finger, except to answer.")
 }
 
