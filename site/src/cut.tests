@@ -2,20 +2,14 @@
 import test_tabs { BrowserTab, css, open_tab, role }
 import ./errands { Errand }
 import ./helpers {
-  Said, choose, cut_panel, forget_it_all, gestures_in_strip, go_inside, hear_save, marks_in,
-  marks_on_stage, miss_save, open_off_script, play, progress, resay, saved_text, say, score,
-  standing, valve_and_home,
+  choose, cut_panel, expect_choosing, forget_it_all, gestures_in_strip, go_inside, marks_in,
+  marks_on_stage, open_off_script, play, progress, resay, say, score, standing, valve_and_home,
 }
 import ./replies { reply_to }
 
 with test_tabs
 
 fn reconsidered(tab: BrowserTab) -> List<Text> { tab.texts(css(".strip .rethought .panel-number")) }
-
-fn expect_choosing(tab: BrowserTab, panel: Int) {
-  expect tab.is_visible("Panel {panel} of up to 12") and not tab.is_visible("Cut this panel")
-  expect tab.count(css(".chooser :checked")) == 0 and tab.is_disabled("Mime it")
-}
 
 test "cutting a wasted panel brings the errand down to par" {
   set_time_limit(120s)
@@ -95,26 +89,6 @@ test "cutting the panel that steered her makes a parting" {
   expect progress(tab)[3] == "Someday · misread"
 }
 
-test "a cut frees the twelfth panel in every tab, and drops what was picked" {
-  set_time_limit(120s)
-  tab = open_off_script()
-  delicious: Said = (:thumb, :delicious)
-  say(tab, List.filled(12, delicious))
-  other = open_tab("/")
-  tab.click("Go back to panel 12")
-  tab.click(role(:radio, "Soar"))
-  tab.click("Cut this panel")
-  for either in [tab, other] {
-    expect gestures_in_strip(either) == List.filled(11, Text("Thumbs up"))
-    expect_choosing(either, 12)
-  }
-
-  say(tab, [delicious])
-  expect gestures_in_strip(tab).size == 12 and tab.count(role(:radio)) == 0
-  go_inside(tab)
-  expect score(tab) == ["Not done", "0 of 3 lines", "12 of 12 panels", "1"]
-}
-
 test "a scripted spacewalk offers no cut" {
   tab = open_tab("/")
   play(tab, [:point, :flutter, :pinch])
@@ -156,45 +130,6 @@ test "the stage tells of a deed that a cut prompts in an earlier panel than the 
   expect tab.texts(css(".rethink")) == [
     "She thinks again, and sees panels 2 and 3 differently. She cranks the red valve shut, and tags it.",
   ]
-}
-
-test "a tab that missed a cut doesn't cut the panel that has moved into that place" {
-  tab = open_off_script()
-  say(tab, valve_and_home[..3])
-  seen = saved_text(tab)
-  cut_panel(tab, 2)
-  newest = saved_text(tab)
-  hear_save(tab, seen)
-  miss_save(tab, newest)
-  cut_panel(tab, 2)
-  expect saved_text(tab) == newest and gestures_in_strip(tab) == ["Point", "Twist"]
-  expect tab.count(css(".rethink")) == 0
-  expect_choosing(tab, 3)
-}
-
-test "a tab that's back at a panel leaves it when another tab cuts it" {
-  tab = open_off_script()
-  say(tab, valve_and_home[..3])
-  other = open_tab("/")
-  other.click("Go back to panel 3")
-  cut_panel(tab, 3)
-  expect_choosing(other, 3)
-}
-
-test "a tab at the hatch that missed a cut can't guess a panel that's gone" {
-  tab = open_off_script()
-  say(tab, valve_and_home[..3])
-  tab.click("Go to the hatch")
-  seen = saved_text(tab)
-  tab.click("Back to the window")
-  cut_panel(tab, 3)
-  tab.click("Go to the hatch")
-  newest = saved_text(tab)
-  hear_save(tab, seen)
-  miss_save(tab, newest)
-  tab.click("Suspect panel 3")
-  tab.click("It was panel 3")
-  expect gestures_in_strip(tab) == ["Point", "Flutter"] and tab.is_disabled("Pick a panel")
 }
 
 test "a panel can be cut with the keyboard alone, and Enter in the chooser doesn't cut it" {

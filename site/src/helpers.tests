@@ -141,3 +141,12 @@ pub fn hear_save(tab: BrowserTab, text: Text?) { tab.store(:unsent, "logbook", t
 pub fn miss_save(tab: BrowserTab, text: Text?) {
   tab.store(:unsent, "logbook", text, is_heard: false)
 }
+
+// Written by the first version of the page: Circle in Monday's first panel, corrected to Point.
+pub const first_version_save = `{"walks":[{"story":"drip","conversation":{"opening":"supper","gestures":["point"],"done":[{"deed":"heated_soup","panel":0}],"corrections":1},"place":"window"}]}`
+
+// Off script, the chooser is at this new panel, with nothing picked.
+pub fn expect_choosing(tab: BrowserTab, panel: Int) {
+  expect tab.is_visible("Panel {panel} of up to 12") and not tab.is_visible("Cut this panel")
+  expect tab.count(css(".chooser :checked")) == 0 and tab.is_disabled("Mime it")
+}

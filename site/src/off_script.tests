@@ -4,8 +4,8 @@ import test_tabs { BrowserTab, css, open_tab, role }
 import ./errands { Errand, Matter }
 import ./gestures { Gesture }
 import ./helpers {
-  choose, forget_it_all, gestures_in_strip, go_inside, hear_save, marks_on_stage, open_off_script,
-  open_story, progress, resay, say, score, solution, standing, valve_and_home, valve_and_soar,
+  choose, forget_it_all, go_inside, hear_save, open_off_script, resay, say, score, solution,
+  standing, valve_and_home, valve_and_soar,
 }
 import ./noor
 import ./stories { Outcome, Story, epilogue }
@@ -214,20 +214,6 @@ test "nothing is recorded until you go inside" {
   forget_it_all(tab)
   expect standing(tab)[1..]
     == ["You have no record for this errand yet.", "0 of 63 errands done, and 0 at par."]
-}
-
-// Written by the page as it was before Off Script.
-const eleven_panels = `{"walks":[{"story":"drip","conversation":{"opening":"supper","gestures":["point","flutter","pinch","twist","thumb","soar","wrist","cross","heart","cradle","palm"],"done":[{"deed":"shut_valve","panel":3},{"deed":"pulled_alarm","panel":8}],"corrections":0},"place":"window"}]}`
-
-test "an older save opens with Monday as it was, and Off Script new" {
-  tab = open_tab("/")
-  hear_save(tab, eleven_panels)
-  tab.reload()
-  expect gestures_in_strip(tab).size == 11 and marks_on_stage(tab) == [:shut_valve, :pulled_alarm]
-  expect tab.is_visible("Panel 12 of 12") and not tab.is_visible("Go to the hatch")
-  expect progress(tab) == ["Monday · 11 of 12", "Tuesday · new", "Thursday · new", "Someday · new"]
-  open_story(tab, "Off Script")
-  expect standing(tab)[2] == "0 of 63 errands done, and 0 at par."
 }
 
 fn expect_within(tab: BrowserTab, selector: Str, width: F64, height: F64) {

@@ -1,107 +1,105 @@
+// What the browser keeps: reloads, older saves and damaged ones. two_tabs.tests shares a save.
 import json
-import test_tabs { BrowserTab, css, open_tab }
+import test_tabs { css, open_blank_tab, open_tab }
 import ./helpers {
-  correct, cut_panel, forget_it_all, gestures_in_strip, go_inside, hear_save, marks_on_stage,
-  miss_save, obvious_monday, open_story, play, progress, resay, saved_text, say, valve_and_home,
+  correct, first_version_save, forget_it_all, gestures_in_strip, hear_save, marks_on_stage,
+  obvious_monday, open_story, play, progress, saved_text, standing,
 }
 import ./walk { Walk }
 
 with test_tabs
 
-// Plays Monday to each kind of screen, and then afresh, and returns the save at each.
-fn saves_along_the_way(tab: BrowserTab) -> List<Text?> {
-  var found = List<Text?>()
-  play(tab, obvious_monday[..11])
-  found.push(saved_text(tab))
-  correct(tab, 6, :circle)
-  found.push(saved_text(tab))
-  play(tab, [:thumb])
-  found.push(saved_text(tab))
+test "a reload doesn't undo a deed that a correction has left over" {
+  tab = open_tab("/")
+  open_story(tab, "Gerald")
+  play(tab, [:cradle, :circle])
+  correct(tab, 2, :cross)
+  tab.reload()
+  expect gestures_in_strip(tab) == ["Cradle", "Cross arms"]
+  expect marks_on_stage(tab) == [:picked_tomato]
+}
+
+test "a reload keeps the ending and the guess" {
+  tab = open_tab("/")
+  play(tab, obvious_monday)
+  expect progress(tab)[0] == "Monday · 12 of 12"
   tab.click("Go to the hatch")
-  found.push(saved_text(tab))
-  tab.click("We never parted")
-  found.push(saved_text(tab))
-  forget_it_all(tab)
-  play(tab, [:circle])
-  found.push(saved_text(tab))
-  found
+  tab.click("Suspect panel 9")
+  tab.click("It was panel 9")
+  tab.reload()
+  expect tab.has_text(
+    css(".verdict"),
+    "You guessed panel 9, but it had already happened, quietly, 3 panels earlier.",
+  )
+  expect progress(tab)[0] == "Monday · misread"
 }
 
-// Makes whichever move the screen invites, or else the one that goes back.
-fn make_a_move(tab: BrowserTab, goes_back: Bool) {
-  if tab.count(css(".ending")) == 1 {
-    tab.click(css(".ending footer button", showing: "Go back out"))
-  } else if tab.is_visible("We never parted") {
-    tab.click(if goes_back { "Back to the window" } else { "We never parted" })
-  } else if goes_back {
-    correct(tab, 1, :twist)
-  } else if tab.is_visible("Go to the hatch") {
-    tab.click("Go to the hatch")
-  } else {
-    play(tab, [:heart])
-  }
-}
-
-test "whatever a tab has missed, its next move only brings it up to date" {
-  set_time_limit(120s)
-  goes_back = each(false, true)
+test "the game goes on if the browser won't save it" {
   tab = open_tab("/")
-  texts = saves_along_the_way(tab)
-  for newest in texts {
-    hear_save(tab, newest)
-    up_to_date = tab.screen()
-    for seen in texts {
-      if seen == newest { continue }
-      hear_save(tab, seen)
-      miss_save(tab, newest)
-      make_a_move(tab, goes_back)
-      expect saved_text(tab) == newest and tab.screen() == up_to_date
-    }
-  }
+  tab.set_storage_full(true)
+  play(tab, [:circle, :flutter])
+  correct(tab, 1, :point)
+  expect gestures_in_strip(tab) == ["Point", "Flutter"] and marks_on_stage(tab) == [:heated_soup]
+  forget_it_all(tab)
+  expect progress(tab)[0] == "Monday · new"
 }
 
-// Makes each kind of change that only Off Script has, and returns the save after each.
-fn saves_off_script(tab: BrowserTab) -> List<Text?> {
-  var found = List<Text?>()
+test "a save from the first version still opens, deeds and all" {
+  tab = open_tab("/")
+  tab.store(:local, "logbook", first_version_save)
+  tab.reload()
+  expect gestures_in_strip(tab) == ["Point"] and marks_on_stage(tab) == [:heated_soup]
+}
+
+test "a save from the first version is carried forward, and doesn't come back after a fresh start" {
+  tab = open_blank_tab()
+  tab.store(:local, "logbook", first_version_save)
+  tab.visit("/")
+  open_story(tab, "Gerald")
+  play(tab, [:cradle])
+  open_story(tab, "The Drip")
+  play(tab, [:flutter])
+  tab.reload()
+  expect gestures_in_strip(tab) == ["Point", "Flutter"] and marks_on_stage(tab) == [:heated_soup]
+  forget_it_all(tab)
+  tab.reload()
+  expect progress(tab) == ["Monday · new", "Tuesday · 1 of 12", "Thursday · new", "Someday · new"]
+}
+
+// Written by the page as it was before Off Script.
+const eleven_panels = `{"walks":[{"story":"drip","conversation":{"opening":"supper","gestures":["point","flutter","pinch","twist","thumb","soar","wrist","cross","heart","cradle","palm"],"done":[{"deed":"shut_valve","panel":3},{"deed":"pulled_alarm","panel":8}],"corrections":0},"place":"window"}]}`
+
+test "an older save opens with Monday as it was, and Off Script new" {
+  tab = open_tab("/")
+  hear_save(tab, eleven_panels)
+  tab.reload()
+  expect gestures_in_strip(tab).size == 11 and marks_on_stage(tab) == [:shut_valve, :pulled_alarm]
+  expect tab.is_visible("Panel 12 of 12") and not tab.is_visible("Go to the hatch")
+  expect progress(tab) == ["Monday · 11 of 12", "Tuesday · new", "Thursday · new", "Someday · new"]
   open_story(tab, "Off Script")
-  say(tab, valve_and_home[..3])
-  found.push(saved_text(tab))
-  resay(tab, 3, :twist, :soup)
-  found.push(saved_text(tab))
-  cut_panel(tab, 3)
-  found.push(saved_text(tab))
-  go_inside(tab)
-  found.push(saved_text(tab))
-  forget_it_all(tab)
-  say(tab, valve_and_home[..1])
-  found.push(saved_text(tab))
-  found
+  expect standing(tab)[2] == "0 of 63 errands done, and 0 at par."
 }
 
-// When a tab hears of another's save, if it's asking whether to start over.
-type Hears = not_at_all | while_asking
-
-test "starting over throws away only a spacewalk that's still as it was shown" {
-  set_time_limit(120s)
-  hears = each(Hears.all)
+test "a save that breaks the rules is set aside, and the game starts fresh" {
   tab = open_tab("/")
-  texts = if each(true, false) { saves_along_the_way(tab) } else { saves_off_script(tab) }
-  for newest in texts {
-    hear_save(tab, newest)
-    up_to_date = tab.screen()
-    for seen in texts {
-      hear_save(tab, seen)
-      if hears == :not_at_all { miss_save(tab, newest) }
-      tab.click("Start over")
-      if hears == :while_asking { hear_save(tab, newest) }
-      tab.click("Forget it all")
-      if seen == newest {
-        expect tab.texts(css("[aria-selected=true] .progress")) == ["new"]
-      } else {
-        expect saved_text(tab) == newest and tab.screen() == up_to_date
-      }
-    }
-  }
+  play(tab, [:point])
+  text = saved_text(tab) else panic("nothing was saved")
+  hear_save(tab, each("nonsense", text.replace("window", "hatch"), text.replace("supper", "us")))
+  tab.reload()
+  expect tab.is_visible("Panel 1 of 12")
+}
+
+test "a save with impossible deeds or too many panels is set aside too" {
+  soup = `{"deed":"heated_soup","panel":0}`
+  (sound, broken) = each(
+    (soup, "{soup},{soup}"),
+    (`"panel":0`, `"panel":1`),
+    (`"point"`, List.filled(13, `"point"`).join(",")),
+  )
+  tab = open_tab("/")
+  hear_save(tab, first_version_save.replace(sound, broken))
+  tab.reload()
+  expect tab.is_visible("Panel 1 of 12")
 }
 
 test "damage to Monday's save doesn't lose Tuesday" {

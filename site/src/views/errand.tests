@@ -1,8 +1,8 @@
 import test_tabs { css, role }
 import ../errands { Errand }
 import ../helpers {
-  choose, forget_it_all, gestures_in_strip, hear_save, marks_on_stage, miss_save, open_off_script,
-  pick_meaning, resay, saved_text, say, valve_and_home, valve_and_soar,
+  choose, forget_it_all, gestures_in_strip, marks_on_stage, open_off_script, pick_meaning, resay,
+  say, valve_and_home, valve_and_soar,
 }
 
 with test_tabs
@@ -108,25 +108,4 @@ test "the choice sets the lines and the par, and the first mime fixes it until y
   forget_it_all(tab)
   expect tab.texts(css(".par")) == ["Par is 10."] and marks_on_stage(tab).is_empty()
   expect tab.value(role(:field, "On her mind")) == "home"
-}
-
-test "a tab that missed another's first mime can't change the errand" {
-  tab = open_off_script()
-  say(tab, [(:twist, :soup)])
-  begun = saved_text(tab)
-  hear_save(tab, none)
-  miss_save(tab, begun)
-  tab.type(role(:field, "The repair"), "The lamp")
-  expect saved_text(tab) == begun and marks_on_stage(tab) == [:heated_soup]
-  expect tab.texts(css(".gloss"))[0] == "dripping"
-}
-
-test "a tab that missed another's choice doesn't begin an errand that it hasn't shown" {
-  tab = open_off_script()
-  tab.type(role(:field, "The repair"), "The lamp")
-  chosen = saved_text(tab)
-  hear_save(tab, none)
-  miss_save(tab, chosen)
-  say(tab, [(:twist, :soup)])
-  expect saved_text(tab) == chosen and tab.value(role(:field, "The repair")) == "lamp"
 }
