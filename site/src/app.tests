@@ -1,5 +1,8 @@
 import test_tabs { css, open_tab, role }
-import ./helpers { marks_on_stage, obvious_monday, play }
+import ./helpers {
+  expect_within, go_inside, marks_on_stage, obvious_monday, open_off_script, play, say,
+  valve_and_soar,
+}
 
 with test_tabs
 
@@ -95,4 +98,18 @@ test "the help explains Off Script, and opens at its top on a phone" {
   expect tab.bounding_box(css(".help h2")).y >= 0.0
   tab.click("Got it")
   expect tab.count(css(".help")) == 0
+}
+
+test "Off Script fits a phone, from the choice of errand to the ending" {
+  set_time_limit(120s)
+  tab = open_off_script()
+  tab.resize(390, 800)
+  expect_within(tab, "select, .standing p", 390.0, 800.0)
+  tab.click(role(:radio, "Thumbs up"))
+  expect_within(tab, ".errand li, .meaning, .chooser button", 390.0, 800.0)
+  say(tab, valve_and_soar)
+  go_inside(tab)
+  tops = tab.bounding_boxes(css(".transcripts li")).map(box => box.y)
+  expect tops.size == 12 and tops[..6] == tops[6..]
+  expect not tab.overflows_horizontally(css("html"))
 }

@@ -1,9 +1,9 @@
-// Cutting a panel on the page, beginning with the cases in its ticket.
+// Cutting a panel, on the page.
 import test_tabs { BrowserTab, css, open_tab, role }
 import ./errands { Errand }
 import ./helpers {
-  choose, cut_panel, expect_choosing, forget_it_all, gestures_in_strip, go_inside, marks_in,
-  marks_on_stage, open_off_script, play, progress, resay, say, score, standing, valve_and_home,
+  cut_panel, expect_choosing, forget_it_all, gestures_in_strip, go_inside, marks_in, marks_on_stage,
+  open_off_script, pick_errand, play, progress_shown, resay, say, score, standing, valve_and_home,
 }
 import ./replies { reply_to }
 
@@ -57,7 +57,7 @@ test "the panels after a cut are reconsidered under their new numbers, and its l
 
 test "a cut can prompt a deed, and the only panel left can be corrected but not cut" {
   tab = open_off_script()
-  choose(tab, Errand { repair: :valve, matter: :home, opening: :valve })
+  pick_errand(tab, Errand { repair: :valve, matter: :home, opening: :valve })
   say(tab, [(:circle, :going_home), (:twist, :turn_it)])
   expect tab.texts(css("#stage .seen")) == [reply_to(:door_key).seen]
 
@@ -86,7 +86,7 @@ test "cutting the panel that steered her makes a parting" {
   tab.click("What would have worked?")
   expect tab.texts(css(".why details p")) == ["Point and then Flutter."]
   expect score(tab) == ["Not done", "0 of 3 lines", "0 of 1 panel", "1"]
-  expect progress(tab)[3] == "Someday · misread"
+  expect progress_shown(tab)[3] == "Someday · misread"
 }
 
 test "a scripted spacewalk offers no cut" {

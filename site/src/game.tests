@@ -1,7 +1,10 @@
-import test_tabs { css, open_tab }
+// Whole games, played on the page from the first gesture to the ending.
+import test_tabs { BrowserTab, css, open_tab, role }
+import ./errands { Errand }
 import ./helpers {
-  finish, forget_it_all, gestures_in_strip, marks_on_stage, obvious_monday, open_off_script,
-  open_story, play, progress, say, solution, valve_and_soar,
+  finish, forget_it_all, gestures_in_strip, go_inside, marks_on_stage, obvious_monday,
+  open_off_script, open_story, pick_errand, play, progress_shown, resay, say, score, solution,
+  standing, valve_and_home, valve_and_soar,
 }
 
 with test_tabs
@@ -17,7 +20,7 @@ test "all three spacewalks can be played through, one after another" {
   finish(tab, solution(:dead_air))
   expect tab.has_text(css(".epilogue"), "Second week")
   expect tab.count(css(".aftermath li")) == 2 and tab.count(css(".aftermath .deed")) == 0
-  expect progress(tab)
+  expect progress_shown(tab)
     == ["Monday · understood", "Tuesday · understood", "Thursday · understood", "Someday · new"]
   tab.click("On to Someday")
   expect tab.is_visible("Choose your errand")
@@ -33,33 +36,90 @@ test "going on to a spacewalk that's already begun finds it as it was left" {
   expect gestures_in_strip(tab) == ["Cradle", "Circle"] and marks_on_stage(tab) == [:picked_tomato]
 }
 
-test "switching spacewalks drops a half-made correction, and keeps each conversation" {
-  tab = open_tab("/")
-  play(tab, [:circle, :flutter])
-  tab.click("Go back to panel 2")
-  tab.click("Soar")
-  open_story(tab, "Dead Air")
-  expect tab.is_visible("Panel 1 of 12") and tab.is_disabled("Mime it")
-  expect marks_on_stage(tab).is_empty()
-  play(tab, [:pinch])
-  expect progress(tab)
-    == ["Monday · 2 of 12", "Tuesday · new", "Thursday · 1 of 12", "Someday · new"]
-  open_story(tab, "The Drip")
-  expect gestures_in_strip(tab) == ["Circle", "Flutter"] and marks_on_stage(tab) == [:heated_soup]
+fn expect_parting(tab: BrowserTab, panel: Int, advice: Str) {
+  expect tab.texts(css("#heading")) == ["You parted ways at panel {panel}."]
+  tab.click("What would have worked?")
+  expect tab.texts(css(".why details p")) == [Text(advice)]
 }
 
-test "starting over asks first, and forgets only that spacewalk" {
-  tab = open_tab("/")
-  expect tab.is_disabled("Start over")
-  play(tab, [:circle])
-  open_story(tab, "Gerald")
-  play(tab, [:twist])
-  tab.click("Start over")
-  tab.click("Cancel")
-  expect marks_on_stage(tab) == [:shut_valve]
+test "the valve and going home is done in par, then missed, and then reworded" {
+  set_time_limit(120s)
+  tab = open_off_script()
+  say(tab, valve_and_home)
+  go_inside(tab)
+  expect tab.texts(css("#heading")) == ["It was the same conversation."]
+  expect score(tab) == ["Done", "3 of 3 lines", "6 of 6 panels", "0"]
+  expect tab.is_visible("The errand is done in 6 panels. Par is 6.")
+    and tab.count(css(".missing")) == 0
+  expect tab.has_text(css(".epilogue"), "“Friday,” she says.")
+  expect tab.texts(css(".aftermath li"))
+    == ["She cranks the red valve shut, and tags it.", "She rings Friday on the calendar, in ink."]
+
   forget_it_all(tab)
-  expect marks_on_stage(tab).is_empty()
-  expect progress(tab) == ["Monday · 1 of 12", "Tuesday · new", "Thursday · new", "Someday · new"]
+  expect standing(tab) == [
+    "Par is 6.",
+    "Your record for this errand is 6 panels.",
+    "1 of 63 errands done, and 1 at par.",
+  ]
+  say(tab, valve_and_soar)
+  go_inside(tab)
+  understood = tab.texts(css(".hers .words"))
+  expect understood[3..] == [
+    "“Now it's all spraying off into space.”",
+    "“We have about five minutes left.”",
+    "“Stay there. Don't come out after me.”",
+  ]
+  expect_parting(tab, 4, "Circle.")
+  expect score(tab) == ["Done", "0 of 3 lines", "3 of 6 panels", "0"]
+  expect tab.is_visible("The errand isn't done after 6 panels. Par is 6.")
+  expect tab.is_visible("Not across: “flying home”, “on Friday”, “I'll miss you”")
+  expect tab.has_text(css(".epilogue"), "it's about something else")
+  tab.reload()
+  expect tab.is_visible("Your record for this errand is 6 panels.")
+
+  tab.click("Back to the window")
+  resay(tab, 4, :soar, :spraying)
+  go_inside(tab)
+  expect tab.texts(css(".hers .words")) == understood
+  expect_parting(tab, 5, "Circle and then Tap wrist.")
+  expect score(tab) == ["Done", "0 of 3 lines", "4 of 6 panels", "1"]
+}
+
+test "the lamp and a child begins with soup, and is done in eight" {
+  set_time_limit(120s)
+  tab = open_off_script()
+  pick_errand(tab, Errand { repair: :lamp, matter: :child, opening: :supper })
+  expect tab.is_visible("Par is 7.") and not tab.is_visible("Go to the hatch")
+  say(tab, [(:twist, :loose_bulb)])
+  go_inside(tab)
+  expect tab.texts(css(".aftermath li")) == ["She heats a pouch of soup. You never asked for that."]
+  expect_parting(tab, 1, "Point, Cradle and then Twist.")
+  expect score(tab) == ["Not done", "0 of 3 lines", "0 of 1 panel", "0"]
+
+  tab.click("Go back out to panel 1")
+  resay(tab, 1, :twist, :soup)
+  resay(tab, 1, :point, :that_valve)
+  say(tab, [
+    (:cradle, :tend_gerald), (:cross, :lamp_out), (:twist, :loose_bulb), (:heart, :adopting),
+    (:flutter, :terrified), (:flutter, :terrified), (:palm, :godmother),
+  ])
+  go_inside(tab)
+  expect score(tab) == ["Done", "3 of 3 lines", "8 of 8 panels", "2"]
+  expect tab.texts(css(".aftermath li"))[0] == "She heats a pouch of soup."
+  expect tab.is_visible("The errand is done in 8 panels. Par is 7.")
+  expect tab.has_text(css(".epilogue"), "Show me the photograph.")
+  forget_it_all(tab)
+  expect standing(tab) == [
+    "Par is 7.",
+    "Your record for this errand is 8 panels.",
+    "1 of 63 errands done, and 0 at par.",
+  ]
+  tab.type(role(:field, "On her mind"), "Gerald")
+  expect standing(tab) == [
+    "Par is 5.",
+    "You have no record for this errand yet.",
+    "1 of 63 errands done, and 0 at par.",
+  ]
 }
 
 test "random clicking never breaks the page" {

@@ -47,7 +47,7 @@ pub fn open_off_script() -> BrowserTab {
   tab
 }
 
-pub fn choose(tab: BrowserTab, errand: Errand) {
+pub fn pick_errand(tab: BrowserTab, errand: Errand) {
   tab.type(role(:field, "The repair"), errand.repair.label)
   tab.type(role(:field, "The other thing"), errand.matter.topic.label)
   tab.type(role(:field, "On her mind"), errand.opening.label)
@@ -126,7 +126,7 @@ pub fn finish(tab: BrowserTab, gestures: [Gesture; 12]) {
 pub fn score(tab: BrowserTab) -> List<Text> { tab.texts(css(".score dd")) }
 
 // What the masthead says under each spacewalk's title.
-pub fn progress(tab: BrowserTab) -> List<Text> { tab.texts(css(".walk small")) }
+pub fn progress_shown(tab: BrowserTab) -> List<Text> { tab.texts(css(".walk small")) }
 
 // The par and the record, as they're shown with the choice of errand.
 pub fn standing(tab: BrowserTab) -> List<Text> { tab.texts(css(".standing p")) }
@@ -149,4 +149,14 @@ pub const first_version_save = `{"walks":[{"story":"drip","conversation":{"openi
 pub fn expect_choosing(tab: BrowserTab, panel: Int) {
   expect tab.is_visible("Panel {panel} of up to 12") and not tab.is_visible("Cut this panel")
   expect tab.count(css(".chooser :checked")) == 0 and tab.is_disabled("Mime it")
+}
+
+// All that the selector finds is within a window of this size, and nothing scrolls sideways.
+pub fn expect_within(tab: BrowserTab, selector: Str, width: F64, height: F64) {
+  for box in tab.bounding_boxes(css(selector)) {
+    expect box.x >= 0.0 and box.x + box.width <= width
+    expect box.y >= 0.0 and box.y + box.height <= height
+  }
+
+  expect not tab.overflows_horizontally(css("html"))
 }

@@ -6,8 +6,8 @@ import ./deeds { Deed }
 import ./errands { Errand }
 import ./gestures { Gesture }
 import ./helpers {
-  choose, correct, cut_panel, forget_it_all, gestures_in_strip, go_inside, hear_save, open_story,
-  play, resay, saved_text, say, score, solution, story_of,
+  correct, cut_panel, forget_it_all, gestures_in_strip, go_inside, hear_save, open_story,
+  pick_errand, play, resay, saved_text, say, score, solution, story_of,
 }
 import ./meanings { Meaning, Topic }
 import ./noor { reading }
@@ -386,7 +386,7 @@ test "off script, two tabs agree with the model" {
   tabs = [open_tab("/"), open_tab("/")]
   for tab in tabs { open_story(tab, "Off Script") }
   var model = Model { script: none, errand: errands.all[rng.below(63)] }
-  choose(tabs[0], model.errand)
+  pick_errand(tabs[0], model.errand)
   var topic = model.errand.opening
   for panel, gesture in model.errand.route() {
     say_at(tabs[panel % 2], edit model, panel, gesture, reading(gesture, topic))
@@ -418,7 +418,7 @@ test "off script, two tabs agree with the model through any cuts" {
   tabs = [open_tab("/"), open_tab("/")]
   for tab in tabs { open_story(tab, "Off Script") }
   var model = Model { script: none, errand: errands.all[rng.below(63)] }
-  choose(tabs[0], model.errand)
+  pick_errand(tabs[0], model.errand)
   var gestures = model.errand.route()
   par = gestures.size
   while gestures.size < 12 { gestures.push(Gesture.all[rng.below(12)]) }

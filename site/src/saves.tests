@@ -1,9 +1,9 @@
-// What the browser keeps: reloads, older saves and damaged ones. two_tabs.tests shares a save.
+// What the browser keeps: through a reload, from an older version, and in spite of damage.
 import json
 import test_tabs { css, open_blank_tab, open_tab }
 import ./helpers {
   correct, first_version_save, forget_it_all, gestures_in_strip, hear_save, marks_on_stage,
-  obvious_monday, open_story, play, progress, saved_text, standing,
+  obvious_monday, open_story, play, progress_shown, saved_text, standing,
 }
 import ./walk { Walk }
 
@@ -22,7 +22,7 @@ test "a reload doesn't undo a deed that a correction has left over" {
 test "a reload keeps the ending and the guess" {
   tab = open_tab("/")
   play(tab, obvious_monday)
-  expect progress(tab)[0] == "Monday · 12 of 12"
+  expect progress_shown(tab)[0] == "Monday · 12 of 12"
   tab.click("Go to the hatch")
   tab.click("Suspect panel 9")
   tab.click("It was panel 9")
@@ -31,7 +31,7 @@ test "a reload keeps the ending and the guess" {
     css(".verdict"),
     "You guessed panel 9, but it had already happened, quietly, 3 panels earlier.",
   )
-  expect progress(tab)[0] == "Monday · misread"
+  expect progress_shown(tab)[0] == "Monday · misread"
 }
 
 test "the game goes on if the browser won't save it" {
@@ -41,7 +41,7 @@ test "the game goes on if the browser won't save it" {
   correct(tab, 1, :point)
   expect gestures_in_strip(tab) == ["Point", "Flutter"] and marks_on_stage(tab) == [:heated_soup]
   forget_it_all(tab)
-  expect progress(tab)[0] == "Monday · new"
+  expect progress_shown(tab)[0] == "Monday · new"
 }
 
 test "a save from the first version still opens, deeds and all" {
@@ -63,7 +63,8 @@ test "a save from the first version is carried forward, and doesn't come back af
   expect gestures_in_strip(tab) == ["Point", "Flutter"] and marks_on_stage(tab) == [:heated_soup]
   forget_it_all(tab)
   tab.reload()
-  expect progress(tab) == ["Monday · new", "Tuesday · 1 of 12", "Thursday · new", "Someday · new"]
+  expect progress_shown(tab)
+    == ["Monday · new", "Tuesday · 1 of 12", "Thursday · new", "Someday · new"]
 }
 
 // Written by the page as it was before Off Script.
@@ -75,7 +76,8 @@ test "an older save opens with Monday as it was, and Off Script new" {
   tab.reload()
   expect gestures_in_strip(tab).size == 11 and marks_on_stage(tab) == [:shut_valve, :pulled_alarm]
   expect tab.is_visible("Panel 12 of 12") and not tab.is_visible("Go to the hatch")
-  expect progress(tab) == ["Monday · 11 of 12", "Tuesday · new", "Thursday · new", "Someday · new"]
+  expect progress_shown(tab)
+    == ["Monday · 11 of 12", "Tuesday · new", "Thursday · new", "Someday · new"]
   open_story(tab, "Off Script")
   expect standing(tab)[2] == "0 of 63 errands done, and 0 at par."
 }
@@ -111,7 +113,8 @@ test "damage to Monday's save doesn't lose Tuesday" {
   hear_save(tab, damaged)
   tab.reload()
   expect gestures_in_strip(tab) == ["Cradle", "Circle"] and marks_on_stage(tab) == [:picked_tomato]
-  expect progress(tab) == ["Monday · new", "Tuesday · 2 of 12", "Thursday · new", "Someday · new"]
+  expect progress_shown(tab)
+    == ["Monday · new", "Tuesday · 2 of 12", "Thursday · new", "Someday · new"]
 
   // The next save leaves the damaged spacewalk out, and the text that had it is set aside.
   play(tab, [:wrist])

@@ -5,7 +5,7 @@ import ./gestures { Gesture }
 import ./helpers {
   Said, correct, cut_panel, expect_choosing, first_version_save, forget_it_all, gestures_in_strip,
   go_inside, hear_save, marks_on_stage, miss_save, obvious_monday, open_off_script, open_story,
-  play, progress, resay, saved_text, say, score, valve_and_home,
+  play, progress_shown, resay, saved_text, say, score, valve_and_home,
 }
 
 with test_tabs
@@ -65,7 +65,7 @@ test "a move made while the question is open stops a fresh start, if it's in tha
   open_story(second, title)
   play(second, [gesture])
   first.click("Forget it all")
-  for tab in [first, second] { expect progress(tab)[..2] == [monday, tuesday] }
+  for tab in [first, second] { expect progress_shown(tab)[..2] == [monday, tuesday] }
 }
 
 test "a tab that missed another's save doesn't write over its deeds" {
@@ -172,7 +172,7 @@ test "starting over in a tab that missed two panels only shows them, and works t
   }
 
   forget_it_all(first)
-  expect progress(first)[0] == "Monday · new" and progress(second)[0] == "Monday · new"
+  expect progress_shown(first)[0] == "Monday · new" and progress_shown(second)[0] == "Monday · new"
 }
 
 // Plays Monday to each kind of screen, and then afresh, and returns the save at each.

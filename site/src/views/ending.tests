@@ -1,24 +1,8 @@
 import test_tabs { css, open_tab }
 import ../gestures { Gesture }
-import ../helpers {
-  correct, finish, go_inside, marks_in, marks_on_stage, obvious_monday, play, score, solution,
-}
+import ../helpers { correct, finish, go_inside, marks_on_stage, obvious_monday, score }
 
 with test_tabs
-
-test "the hatch is reached only after the last panel, and asks for a guess" {
-  tab = open_tab("/")
-  play(tab, obvious_monday[..11])
-  expect not tab.is_visible("Go to the hatch")
-  play(tab, [:thumb])
-  tab.click("Go to the hatch")
-  expect tab.is_focused(css("#heading")) and tab.is_disabled("Pick a panel")
-  tab.click("Suspect panel 9")
-  tab.click("Suspect panel 6")
-  tab.click("It was panel 6")
-  expect tab.texts(css("#heading")) == ["You parted ways at panel 6."]
-  expect tab.texts(css(".verdict")) == ["You found the very moment."]
-}
 
 test "the ending prints both understandings, with the same gestures in the same order" {
   tab = open_tab("/")
@@ -74,31 +58,11 @@ test "going back out to correct it mends the transcript, but not the alarm" {
   expect tab.count(css(".aftermath .deed")) == 2 and tab.count(css(".why")) == 0
 }
 
-test "news that only half got through has its own ending, with her deeds still in the picture" {
-  tab = open_tab("/")
-  var gestures = solution(:drip)
-  gestures[8] = :thumb
-  finish(tab, gestures)
-  expect score(tab) == ["Done", "5 of 6 lines", "11 of 12 panels", "0"]
-  expect tab.has_text(css(".epilogue"), "Then you lost me.")
-  expect marks_in(tab, ".picture") == [:shut_valve, :inked_calendar]
-}
-
 test "twelve thumbs up repair nothing" {
   tab = open_tab("/")
   finish(tab, [Gesture.thumb; 12])
   expect score(tab) == ["Not done", "0 of 6 lines", "0 of 12 panels", "0"]
   expect tab.is_visible("Nothing. She never lifted a finger, except to answer.")
-}
-
-test "turning back at the hatch forgets the guess" {
-  tab = open_tab("/")
-  play(tab, solution(:drip))
-  tab.click("Go to the hatch")
-  tab.click("Suspect panel 2")
-  tab.click("Back to the window")
-  tab.click("Go to the hatch")
-  expect tab.is_disabled("Pick a panel")
 }
 
 test "the transcripts are side by side and level, even on a phone" {

@@ -1,8 +1,8 @@
 import test_tabs { css, role }
 import ../errands { Errand }
 import ../helpers {
-  choose, forget_it_all, gestures_in_strip, marks_on_stage, open_off_script, pick_meaning, resay,
-  say, valve_and_home, valve_and_soar,
+  forget_it_all, gestures_in_strip, marks_on_stage, open_off_script, pick_errand, pick_meaning,
+  resay, say, standing, valve_and_home, valve_and_soar,
 }
 
 with test_tabs
@@ -53,7 +53,7 @@ test "the par stays with the five lines, from the choice of errand to the twelft
   tab = open_off_script()
   par = css(".errand header p")
   expect tab.texts(par) == ["Par is 6."]
-  choose(tab, Errand { repair: :valve, matter: :us, opening: :home })
+  pick_errand(tab, Errand { repair: :valve, matter: :us, opening: :home })
   for panel in valve_and_home + valve_and_home {
     say(tab, [panel])
     expect tab.texts(par) == ["Par is 10."]
@@ -96,7 +96,7 @@ test "there's no thirteenth panel, and each of the twelve can still be corrected
 test "the choice sets the lines and the par, and the first mime fixes it until you start over" {
   tab = open_off_script()
   expect tab.texts(css(".par")) == ["Par is 6."]
-  choose(tab, Errand { repair: :valve, matter: :us, opening: :home })
+  pick_errand(tab, Errand { repair: :valve, matter: :us, opening: :home })
   lines: List<Text> = ["dripping", "turn it shut", "I love you", "all along", "and you?"]
   expect tab.texts(css(".par")) == ["Par is 10."] and tab.texts(css(".gloss")) == lines
   expect tab.has_text(css("#stage"), "Noor is thinking about your going home.")
@@ -108,4 +108,14 @@ test "the choice sets the lines and the par, and the first mime fixes it until y
   forget_it_all(tab)
   expect tab.texts(css(".par")) == ["Par is 10."] and marks_on_stage(tab).is_empty()
   expect tab.value(role(:field, "On her mind")) == "home"
+}
+
+// The window mustn't give away whether she understood.
+test "nothing is recorded until you go inside" {
+  tab = open_off_script()
+  say(tab, valve_and_home)
+  tab.click("Go to the hatch")
+  forget_it_all(tab)
+  expect standing(tab)[1..]
+    == ["You have no record for this errand yet.", "0 of 63 errands done, and 0 at par."]
 }
