@@ -55,6 +55,8 @@ fn Model.meant(self) -> List<Meaning> {
   script.beats()[..@gestures.size].map(beat => beat.meaning)
 }
 
+fn Model.deeds(self) -> List<Deed> { @done.map(((deed, _)) => deed) }
+
 fn Model.deeds_through(self, last_panel: Int) -> List<Deed> {
   @done.filter(((_, panel)) => panel <= last_panel).map(((deed, _)) => deed)
 }
@@ -62,7 +64,7 @@ fn Model.deeds_through(self, last_panel: Int) -> List<Deed> {
 fn Model.act(edit self) {
   for panel, meaning in @understood() {
     for deed in Deed.all {
-      if deed.cause == meaning and not @deeds_through(11).has(deed) { @done.push((deed, panel)) }
+      if deed.cause == meaning and not @deeds().has(deed) { @done.push((deed, panel)) }
     }
   }
 }
@@ -95,7 +97,7 @@ fn expect_answers(tab: BrowserTab, model: Model, staged: Int) {
   expect tab.texts(css(".strip .seen")) == seen
   expect tab.attribute(css("#stage svg"), "data-gesture") == model.gestures[staged].name
   expect tab.texts(css("#stage .seen")) == [seen[staged]]
-  expect_marks(tab, "#stage", model.deeds_through(11))
+  expect_marks(tab, "#stage", model.deeds())
 }
 
 test "in every panel of every story, she answers the gesture and not the line" {
@@ -179,7 +181,7 @@ fn expect_ending(tab: BrowserTab, model: Model) {
     "{model.corrections}",
   ]
 
-  deeds = model.deeds_through(11)
+  deeds = model.deeds()
   expect score(tab)[0] == if deeds.has(model.errand.repair.deed) { "Done" } else { "Not done" }
   expect_marks(tab, ".ending .picture", deeds)
   expect tab.texts(css(".aftermath li"))
@@ -195,7 +197,7 @@ fn quoted(meanings: [Meaning]) -> List<Text> { meanings.map(meaning => "“{mean
 fn expect_page(tab: BrowserTab, model: Model) {
   if model.spot == :inside { return expect_ending(tab, model) }
   expect_strip(tab, model)
-  if model.spot == :window { expect_marks(tab, "#stage", model.deeds_through(11)) }
+  if model.spot == :window { expect_marks(tab, "#stage", model.deeds()) }
 }
 
 fn go_to_window(tab: BrowserTab, edit model: Model) {
@@ -375,6 +377,32 @@ fn expect_errand_ending(tab: BrowserTab, model: Model, fewest: Int?) {
   )
 }
 
+fn any_errand(edit rng: random.Rng) -> Model {
+  Model { script: none, errand: errands.all[rng.below(63)] }
+}
+
+// Opens Off Script in two tabs, and picks this errand.
+fn open_errand_twice(errand: Errand) -> [BrowserTab; 2] {
+  tabs = [open_tab("/"), open_tab("/")]
+  for tab in tabs { open_story(tab, "Off Script") }
+  pick_errand(tabs[0], errand)
+  tabs
+}
+
+// Mimes the first panels, with the tabs taking turns, and means just what she'll understand.
+fn say_plainly(tabs: [BrowserTab], edit model: Model, gestures: [Gesture]) {
+  var topic = model.errand.opening
+  for panel, gesture in gestures {
+    meaning = reading(gesture, topic)
+    say_at(tabs[panel % tabs.size], edit model, panel, gesture, meaning)
+    topic = meaning.topic
+  }
+}
+
+fn in_either_order(tabs: [BrowserTab], edit rng: random.Rng) -> (BrowserTab, BrowserTab) {
+  if rng.below(2) == 0 { (tabs[0], tabs[1]) } else { (tabs[1], tabs[0]) }
+}
+
 type Move = add | reword | regesture
 
 // Each game does its errand in par, and then spoils it.
@@ -383,22 +411,16 @@ test "off script, two tabs agree with the model" {
   var rng = random.new(each(0..4))
   var moves: List<Move> = [:add, :add, :reword, :reword, :regesture, :regesture]
   rng.shuffle(edit moves)
-  tabs = [open_tab("/"), open_tab("/")]
-  for tab in tabs { open_story(tab, "Off Script") }
-  var model = Model { script: none, errand: errands.all[rng.below(63)] }
-  pick_errand(tabs[0], model.errand)
-  var topic = model.errand.opening
-  for panel, gesture in model.errand.route() {
-    say_at(tabs[panel % 2], edit model, panel, gesture, reading(gesture, topic))
-    topic = reading(gesture, topic).topic
-  }
+  var model = any_errand(edit rng)
+  tabs = open_errand_twice(model.errand)
+  say_plainly(tabs, edit model, model.errand.route())
 
   fewest = model.gestures.size
   expect model.is_errand_done()
   go_inside(tabs[0])
   expect_errand_ending(tabs[1], model, fewest)
   for move in moves {
-    (tab, other) = if rng.below(2) == 0 { (tabs[0], tabs[1]) } else { (tabs[1], tabs[0]) }
+    (tab, other) = in_either_order(tabs, edit rng)
     tab.click("Back to the window")
     panel = if move == :add { model.gestures.size } else { rng.below(model.gestures.size) }
     gesture = if move == :reword { model.gestures[panel] } else { Gesture.all[rng.below(12)] }
@@ -415,22 +437,16 @@ test "off script, two tabs agree with the model through any cuts" {
   set_time_limit(240s)
   game = each(0..4)
   var rng = random.new(game)
-  tabs = [open_tab("/"), open_tab("/")]
-  for tab in tabs { open_story(tab, "Off Script") }
-  var model = Model { script: none, errand: errands.all[rng.below(63)] }
-  pick_errand(tabs[0], model.errand)
+  var model = any_errand(edit rng)
+  tabs = open_errand_twice(model.errand)
   var gestures = model.errand.route()
   par = gestures.size
   while gestures.size < 12 { gestures.push(Gesture.all[rng.below(12)]) }
-  var topic = model.errand.opening
-  for panel, gesture in gestures {
-    say_at(tabs[0], edit model, panel, gesture, reading(gesture, topic))
-    topic = reading(gesture, topic).topic
-  }
+  say_plainly([tabs[0]], edit model, gestures)
 
   var fewest: Int? = none
   while model.gestures.size > 1 {
-    (tab, other) = if rng.below(2) == 0 { (tabs[0], tabs[1]) } else { (tabs[1], tabs[0]) }
+    (tab, other) = in_either_order(tabs, edit rng)
 
     // Half of the games cut the wasted panels first, and so get down to par.
     spared = if game % 2 == 0 and model.gestures.size > par { par } else { 0 }
