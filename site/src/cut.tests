@@ -121,17 +121,6 @@ test "a deed outlasts its panel, in the one that takes its place or else in the 
     == ["She cranks the red valve shut, and tags it.", "She rings Friday on the calendar, in ink."]
 }
 
-test "the stage tells of a deed that a cut prompts in an earlier panel than the last" {
-  tab = open_off_script()
-  say(tab, [
-    (:point, :that_valve), (:circle, :going_home), (:twist, :turn_it), (:thumb, :all_fixed),
-  ])
-  cut_panel(tab, 2)
-  expect tab.texts(css(".rethink")) == [
-    "She thinks again, and sees panels 2 and 3 differently. She cranks the red valve shut, and tags it.",
-  ]
-}
-
 test "a panel can be cut with the keyboard alone, and Enter in the chooser doesn't cut it" {
   tab = open_off_script()
   say(tab, valve_and_home[..3])

@@ -3,8 +3,8 @@ import test_tabs { BrowserTab, css, open_tab }
 import ./errands { Errand, Matter }
 import ./gestures { Gesture }
 import ./helpers {
-  finish, forget_it_all, go_inside, marks_in, open_off_script, pick_errand, say, score, solution,
-  valve_and_home,
+  correct, finish, forget_it_all, go_inside, marks_in, open_off_script, open_story, pick_errand,
+  say, score, solution, valve_and_home,
 }
 import ./noor
 import ./stories { Outcome, epilogue }
@@ -115,4 +115,31 @@ test "whichever of a matter's lines you leave unsaid, agreement never ends in a 
     expect tab.texts(css(".epilogue")) == [Text(epilogue(matter, outcome))]
     forget_it_all(tab)
   }
+}
+
+test "with a script, news that she got a panel late counts, until a correction loses it" {
+  set_time_limit(120s)
+  tab = open_tab("/")
+  open_story(tab, "Gerald")
+  finish(tab, [
+    :cradle, :cross, :wrist, :twist, :cradle, :heart, :wrist, :flutter, :twist, :soar, :palm,
+    :thumb,
+  ])
+  expect tab.texts(css("#heading")) == ["You parted ways at panel 5."]
+  expect score(tab) == ["Done", "5 of 7 lines", "10 of 12 panels", "0"]
+  expect tab.has_text(
+    css(".epilogue"),
+    "And then something else, which I'm afraid I just agreed to.",
+  )
+
+  tab.click("Go back out to panel 5")
+  correct(tab, 6, :flutter)
+  go_inside(tab)
+  expect score(tab) == ["Done", "0 of 7 lines", "4 of 12 panels", "1"]
+  expect tab.has_text(css(".epilogue"), "Whose is she?")
+  expect tab.texts(css(".aftermath li")) == [
+    "She screws the grow lamp's bulb in tight.",
+    "She heats a pouch of soup.",
+    "She blows up a rubber glove, and draws a face on it.",
+  ]
 }

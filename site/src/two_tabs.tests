@@ -120,6 +120,25 @@ test "a tab that missed another's choice doesn't begin an errand that it hasn't 
   expect saved_text(tab) == chosen and tab.value(role(:field, "The repair")) == "lamp"
 }
 
+test "a tab that missed another's gesture can't correct even a meaning" {
+  first = open_off_script()
+  say(first, valve_and_home[..2])
+  seen = saved_text(first)
+  second = open_tab("/")
+  say(second, [(:twist, :turn_it)])
+  newest = saved_text(second)
+  hear_save(first, seen)
+  miss_save(first, newest)
+  expect gestures_in_strip(first) == ["Point", "Flutter"]
+
+  resay(first, 2, :flutter, :static)
+  expect gestures_in_strip(first) == ["Point", "Flutter", "Twist"] and saved_text(first) == newest
+  expect second.texts(css(".strip .meant span"))[1] == "“It's dripping coolant out here.”"
+  go_inside(first)
+  expect first.texts(css("#heading")) == ["It was the same conversation."]
+  expect score(first) == ["Done", "0 of 3 lines", "3 of 3 panels", "0"]
+}
+
 test "a tab that missed a cut doesn't cut the panel that has moved into that place" {
   tab = open_off_script()
   say(tab, valve_and_home[..3])

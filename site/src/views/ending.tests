@@ -1,6 +1,9 @@
-import test_tabs { css, open_tab }
+import test_tabs { BrowserTab, css, open_tab }
 import ../gestures { Gesture }
-import ../helpers { correct, finish, go_inside, marks_on_stage, obvious_monday, score }
+import ../helpers {
+  correct, finish, go_inside, marks_on_stage, obvious_monday, open_off_script, open_story, play,
+  progress_shown, say, score, valve_and_home,
+}
 
 with test_tabs
 
@@ -89,4 +92,36 @@ test "the ending's pictures show the gestures that were mimed, and the cabin as 
   expect tab.count(css(".picture [data-deed]")) == 2
   expect tab.count(css(".picture [data-deed=pulled_alarm]")) == 1
   expect tab.attribute(css(".picture .face"), "data-mood") == "worried"
+}
+
+fn buttons(tab: BrowserTab) -> List<Text> { tab.texts(css(".ending footer button")) }
+
+test "a script that was misread throughout leads back to its parting, or on to the next day" {
+  tab = open_tab("/")
+  open_story(tab, "Dead Air")
+  play(tab, [Gesture.thumb; 12])
+  expect tab.has_text(css(".all-mimed"), "You've said everything that you came to say")
+  go_inside(tab)
+  expect score(tab) == ["Not done", "0 of 6 lines", "0 of 12 panels", "0"]
+  expect tab.has_text(css(".epilogue"), "Good talk")
+  expect buttons(tab) == ["Print both versions", "Go back out to panel 1", "On to Someday"]
+}
+
+test "an errand can be done in spite of a parting, and its ending leads back to the window too" {
+  set_time_limit(120s)
+  tab = open_off_script()
+  say(tab, [(:thumb, :all_fixed)])
+  say(tab, valve_and_home)
+  go_inside(tab)
+  expect tab.texts(css("#heading")) == ["You parted ways at panel 1."]
+  expect progress_shown(tab)[3] == "Someday · misread"
+  expect tab.is_visible("The errand is done in 7 panels. Par is 6.")
+  expect tab.is_visible("Your record for this errand is 7 panels.")
+  expect tab.has_text(css(".epilogue"), "You might have picked a longer week")
+  expect score(tab) == ["Done", "3 of 3 lines", "6 of 7 panels", "0"]
+  expect buttons(tab) == ["Print both versions", "Back to the window", "Go back out to panel 1"]
+
+  tab.click("Back to the window")
+  say(tab, valve_and_home[..5])
+  expect tab.has_text(css(".all-mimed"), "That's all that you have air for")
 }

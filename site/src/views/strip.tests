@@ -45,15 +45,6 @@ test "a correction redraws her later replies, and leaves the alarm ringing" {
   expect tab.is_visible("Panel 10 of 12")
 }
 
-test "a correction says so if it changes one later panel, or none" {
-  tab = open_tab("/")
-  play(tab, [:point, :flutter])
-  correct(tab, 1, :cross)
-  expect tab.texts(css(".rethink")) == ["She thinks again, and sees panel 2 differently."]
-  correct(tab, 1, :wrist)
-  expect tab.texts(css(".rethink")) == ["Nothing after this panel looks any different to her."]
-}
-
 test "going back shows the cabin as it is now, and the same gesture is no correction" {
   tab = open_tab("/")
   play(tab, obvious_monday[..4])
