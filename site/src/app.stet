@@ -59,11 +59,11 @@ view Page() {
 }
 
 view AtTheWindow() {
-  if game.is_off_script and game.panels.is_empty() { <ErrandPicker/> }
+  if game.walk.can_choose_errand() { <ErrandPicker/> }
   <div class="window">
     <Stage/>
     <div class="beside">
-      if game.is_off_script { <ErrandLines/> }
+      if game.story.is_off_script() { <ErrandLines/> }
       if game.choosing is some(panel) { <Chooser panel={panel}/> } else { <AllMimed/> }
     </div>
     <Pips/>

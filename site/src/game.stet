@@ -13,7 +13,6 @@ pub live walk = saves.logbook.walk(@story)
 pub live conversation = @walk.conversation
 pub live place = @walk.place
 pub live errand = @walk.errand()
-pub live is_off_script = @story.script is none
 
 // The earlier panel that you've gone back to.
 pub var revisiting: Int? = none
@@ -57,7 +56,7 @@ pub live picked_meaning: Meaning? = if @rehearsing is none and @revisiting is no
   @intending
 }
 
-pub live is_ready = @rehearsing is not none and (@intending is not none or not @is_off_script)
+pub live is_ready = @rehearsing is some(gesture) and @walk.accepts(gesture, @intending)
 pub live can_cut = @revisiting is some(panel) and @walk.can_cut(panel)
 
 // Picking what a panel already has isn't a correction, so there's nothing to rehearse.

@@ -15,6 +15,14 @@ pub table Story | day: Str   | title: Str   | script: Script? {
 
 pub Story is Json
 
+// Code asks this wherever the two kinds of spacewalk differ. Claims name the story instead, so that
+// they check the answer.
+pub fn Story.is_off_script(self) -> Bool {
+  claim result == (self == :off_script)
+
+  @script is none
+}
+
 // A script does one errand, in twelve lines that are written for you.
 pub table Script | opening: Topic | repair: Repair | matter: Matter {
   drip           | :supper        | :valve         | :home

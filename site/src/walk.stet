@@ -49,7 +49,7 @@ pub type Walk {
 pub Walk is Json
 
 fn is_long_enough(story: Story, conversation: Conversation) -> Bool {
-  if story.script is none {
+  if story.is_off_script() {
     not conversation.gestures.is_empty()
   } else {
     conversation.is_complete()
@@ -73,13 +73,28 @@ pub fn Walk.new(story: Story) -> Walk {
   }
 }
 
-pub fn Walk.errand(self) -> Errand {
-  if @own_words is some(words) { words.errand } else { @script().errand() }
+// Where a walk's lines come from. A match on it has to provide for both kinds of spacewalk.
+type Source = scripted(Script) | off_script(read OwnWords)
+
+fn Walk.source(self) -> Source {
+  claim never panics
+
+  if @story.script is some(script) { return :scripted(script) }
+  :off_script(@own_words else panic("a walk has either a script or your own words"))
 }
 
-fn Walk.script(self) -> Script { @story.script else panic("this spacewalk has no script") }
+pub fn Walk.errand(self) -> Errand {
+  match @source() {
+    :scripted(script) => script.errand()
+    :off_script(words) => words.errand
+  }
+}
 
-// It changes nothing if there's a script, or once you've begun.
+// A script has its own errand, and off script the first mime fixes it.
+pub fn Walk.can_choose_errand(self) -> Bool {
+  @story.is_off_script() and @conversation.gestures.is_empty()
+}
+
 pub fn Walk.choose(edit self, errand: Errand) {
   claim if @story == :off_script and (old self).conversation.gestures.is_empty() {
     @own_words == OwnWords(errand) and @conversation == Conversation(errand.opening)
@@ -87,7 +102,7 @@ pub fn Walk.choose(edit self, errand: Errand) {
     identical(self, old self)
   }
 
-  if @own_words is none or not @conversation.gestures.is_empty() { return }
+  if not @can_choose_errand() { return }
   @own_words = OwnWords(errand)
   @conversation = Conversation(errand.opening)
 }
@@ -113,8 +128,10 @@ pub fn Walk.meant(self) -> List<Meaning> {
   claim if @story.script is some(script) { result == script.lines()[..result.size] }
   claim if @own_words is some(words) { result == words.meant }
 
-  if @own_words is some(words) { return words.meant }
-  @script().lines()[..@conversation.gestures.size]
+  match @source() {
+    :scripted(script) => script.lines()[..@conversation.gestures.size]
+    :off_script(words) => words.meant
+  }
 }
 
 pub fn Walk.transcripts(self) -> Transcripts {
@@ -129,13 +146,21 @@ pub fn Walk.transcripts(self) -> Transcripts {
 pub fn Walk.has_done_errand(self) -> Bool {
   claim result == (@story == :off_script and @errand().is_done_in(@transcripts()))
 
-  @own_words is some(words) and words.errand.is_done_in(@transcripts())
+  @story.is_off_script() and @errand().is_done_in(@transcripts())
 }
 
-pub fn Walk.corrections(self) -> Int { @conversation.corrections + (@own_words?.rewordings else 0) }
+pub fn Walk.corrections(self) -> Int {
+  match @source() {
+    :scripted(_) => @conversation.corrections
+    :off_script(words) => @conversation.corrections + words.rewordings
+  }
+}
 
 pub fn Walk.has_asked_for(self, deed: Deed) -> Bool {
-  if @own_words is some(words) { words.has_meant(deed.cause) } else { @meant().has(deed.cause) }
+  match @source() {
+    :scripted(_) => @meant().has(deed.cause)
+    :off_script(words) => words.has_meant(deed.cause)
+  }
 }
 
 // A script says what you mean. With none, you have to pick one of the gesture's own meanings.
@@ -146,7 +171,7 @@ pub fn Walk.accepts(self, gesture: Gesture, meaning: Meaning?) -> Bool {
         or (meaning is some(picked) and noor.can_mean(gesture, picked))))
 
   has_meaning = meaning is some(picked) and noor.can_mean(gesture, picked)
-  @place == :window and (@own_words is none or has_meaning)
+  @place == :window and (has_meaning or not @story.is_off_script())
 }
 
 // Returns false if nothing changed.
@@ -197,7 +222,7 @@ pub fn Walk.can_cut(self, panel: Int) -> Bool {
   claim result
     == (@story == :off_script and @place == :window and panels >= 2 and 0 <= panel < panels)
 
-  @own_words is not none and @place == :window and @conversation.can_cut(panel)
+  @story.is_off_script() and @place == :window and @conversation.can_cut(panel)
 }
 
 // Returns false if the panel can't be cut.

@@ -15,7 +15,7 @@ pub view Chooser(panel: Int) {
       <p class="eyebrow">
         if is_correction {
           "Back at panel {panel + 1}"
-        } else if game.is_off_script {
+        } else if game.story.is_off_script() {
           "Panel {panel + 1} of up to {panel_count}"
         } else {
           "Panel {panel + 1} of {panel_count}"
@@ -53,7 +53,7 @@ pub view Chooser(panel: Int) {
 
 view Buttons(is_correction: Bool) {
   <footer>
-    if not game.is_off_script {
+    if not game.story.is_off_script() {
       <button type="button" class="ghost" on.click={game.show_hint()}>
         "Which could mean this?"
       </button>

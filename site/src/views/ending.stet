@@ -11,7 +11,7 @@ import ./threads { Threads }
 
 pub view Ending(guess: Size?) {
   live both = game.walk.transcripts()
-  live outcome = if game.is_off_script {
+  live outcome = if game.story.is_off_script() {
     debrief.errand_outcome(game.errand.matter, @both)
   } else {
     debrief.outcome(game.errand.matter, @both)
@@ -34,7 +34,7 @@ pub view Ending(guess: Size?) {
         <p class="verdict">{debrief.verdict(guess, parting)}</p>
         <p class="epilogue">{epilogue(game.errand.matter, @outcome)}</p>
         <Score both={@both}/>
-        if game.is_off_script { <ErrandResult both={@both}/> }
+        if game.story.is_off_script() { <ErrandResult both={@both}/> }
       </div>
     </header>
     <div class="printout">
@@ -57,7 +57,7 @@ pub view Ending(guess: Size?) {
     </div>
     <footer>
       <button class="ghost" on.click={Window.print()}>"Print both versions"</button>
-      if parting is none or game.is_off_script {
+      if parting is none or game.story.is_off_script() {
         <button on.click={game.go(:window)}>"Back to the window"</button>
       }
       if parting is some(panel) {
@@ -75,7 +75,7 @@ pub view Ending(guess: Size?) {
 }
 
 view Score(both: Transcripts) {
-  matter = if game.is_off_script {
+  matter = if game.story.is_off_script() {
     debrief.errand_tally(game.errand.matter, both)
   } else {
     both.tally(topic: game.errand.matter.topic)

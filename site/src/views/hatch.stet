@@ -8,7 +8,7 @@ pub view AllMimed() {
     <p class="eyebrow">"All twelve panels"</p>
     <h2>"That went well. Probably."</h2>
     <p>
-      if game.is_off_script {
+      if game.story.is_off_script() {
         "That's all that you have air for, and she has answered all of it. "
       } else {
         "You've said everything that you came to say, and she has answered all of it. "
