@@ -7,10 +7,44 @@ import ./noor
 import ./steering
 import ./stories { Outcome, Script, shows_misreading }
 import ./transcripts { Tally, Transcripts }
+import ./walk { Walk }
 
-// The first line on the personal matter is the news itself. If she got that in any panel, then at
-// least part of the matter has reached her.
-pub fn outcome(matter: Matter, both: Transcripts) -> Outcome {
+// How many lines of the personal matter got through, out of how many.
+pub fn matter_tally(walk: Walk) -> Tally {
+  claim result
+    == if walk.story == :off_script {
+      off_script_tally(walk.errand().matter, walk.transcripts())
+    } else {
+      walk.transcripts().tally(topic: walk.errand().matter.topic)
+    }
+
+  (matter, both) = (walk.errand().matter, walk.transcripts())
+  if walk.story.is_off_script() { return off_script_tally(matter, both) }
+  both.tally(topic: matter.topic)
+}
+
+// Which last scene a spacewalk has.
+pub fn outcome(walk: Walk) -> Outcome {
+  claim result
+    == if walk.story == :off_script {
+      off_script_outcome(walk.errand().matter, walk.transcripts())
+    } else {
+      scripted_outcome(walk.errand().matter, walk.transcripts())
+    }
+
+  // Whichever rule applies, a conversation that never parted doesn't end in a misunderstanding.
+  claim if walk.can_leave() and walk.transcripts().parting() is none {
+    not shows_misreading(result)
+  }
+
+  (matter, both) = (walk.errand().matter, walk.transcripts())
+  if walk.story.is_off_script() { return off_script_outcome(matter, both) }
+  scripted_outcome(matter, both)
+}
+
+// A script's first line on the personal matter is the news itself. If she got that in any panel,
+// then at least part of the matter has reached her.
+fn scripted_outcome(matter: Matter, both: Transcripts) -> Outcome {
   // You're never told that it all got through when a line didn't, or that it didn't when it did.
   claim if both.yours.any(line => line.meaning.topic == matter.topic) {
     (result == :wholly)
@@ -24,13 +58,13 @@ pub fn outcome(matter: Matter, both: Transcripts) -> Outcome {
 }
 
 // Off script, a line may be said often or never, so each of the matter's three counts once.
-pub fn errand_tally(matter: Matter, both: Transcripts) -> Tally {
+fn off_script_tally(matter: Matter, both: Transcripts) -> Tally {
   claim result.total == 3 and result.understood == matter.lines.count(line => both.is_across(line))
 
   Tally { understood: matter.lines.count(line => both.is_across(line)), total: matter.lines.size }
 }
 
-pub fn errand_outcome(matter: Matter, both: Transcripts) -> Outcome {
+fn off_script_outcome(matter: Matter, both: Transcripts) -> Outcome {
   claim (result == :wholly) == every line in matter.lines { both.is_across(line) }
   claim (result == :missed)
     == (both.parting() is not none and every line in both.hers { line.meaning != matter.lines[0] })
@@ -131,7 +165,7 @@ pub fn what_would_have_worked(panel: Size, opening: Topic, both: Transcripts) ->
 // Nor does a script end in a misunderstanding, if you never parted.
 pub proof fn agreement_ends_well(script: Script, both: Transcripts) {
   require both.parting() is none and both.yours.map(line => line.meaning) == script.lines()
-  claim not shows_misreading(outcome(script.matter, both))
+  claim not shows_misreading(scripted_outcome(script.matter, both))
 }
 
 // The ending of a script always has a gesture to suggest for the parting.

@@ -12,10 +12,10 @@ fn monday_but(panel: Int, gesture: Gesture) -> Transcripts {
 }
 
 test "the outcome goes by the personal matter alone" {
-  expect outcome(:home, monday(solution(:drip))) == :wholly
-  expect outcome(:home, monday_but(2, :wrist)) == :wholly
-  expect outcome(:home, monday_but(8, :thumb)) == :partly
-  expect outcome(:home, monday(obvious_monday)) == :missed
+  expect scripted_outcome(:home, monday(solution(:drip))) == :wholly
+  expect scripted_outcome(:home, monday_but(2, :wrist)) == :wholly
+  expect scripted_outcome(:home, monday_but(8, :thumb)) == :partly
+  expect scripted_outcome(:home, monday(obvious_monday)) == :missed
 }
 
 test "a guess can be right, early, late, or about a parting that never came" {
@@ -53,14 +53,15 @@ test "there's always a remedy for the parting, and following them ends in agreem
 test "a line counts once, and only if she understood it in a panel where you meant it" {
   // She understands "flying home" in the first panel, and you mean it in the last.
   apart = Transcripts([:soup, :tend_gerald, :going_home], mimed(:valve, [:circle, :flutter, :soar]))
-  expect errand_tally(:home, apart).understood == 0 and errand_outcome(:home, apart) == :partly
+  expect off_script_tally(:home, apart).understood == 0
+    and off_script_outcome(:home, apart) == :partly
 
   twice = Transcripts([:on_friday, :on_friday, :sorry], mimed(:home, [:wrist, :wrist, :heart]))
-  expect errand_tally(:home, twice) == Tally { understood: 1, total: 3 }
-  expect errand_outcome(:home, twice) == :untold
+  expect off_script_tally(:home, twice) == Tally { understood: 1, total: 3 }
+  expect off_script_outcome(:home, twice) == :untold
 
   parted = Transcripts([:on_friday, :on_friday, :love_you], mimed(:home, [:wrist, :wrist, :heart]))
-  expect errand_outcome(:home, parted) == :missed
+  expect off_script_outcome(:home, parted) == :missed
 }
 
 test "what would have worked is each single gesture, or else a shortest run" {

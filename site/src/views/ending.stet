@@ -11,11 +11,7 @@ import ./threads { Threads }
 
 pub view Ending(guess: Size?) {
   live both = game.walk.transcripts()
-  live outcome = if game.story.is_off_script() {
-    debrief.errand_outcome(game.errand.matter, @both)
-  } else {
-    debrief.outcome(game.errand.matter, @both)
-  }
+  live outcome = debrief.outcome(game.walk)
 
   parting = @both.parting()
 
@@ -75,12 +71,7 @@ pub view Ending(guess: Size?) {
 }
 
 view Score(both: Transcripts) {
-  matter = if game.story.is_off_script() {
-    debrief.errand_tally(game.errand.matter, both)
-  } else {
-    both.tally(topic: game.errand.matter.topic)
-  }
-
+  matter = debrief.matter_tally(game.walk)
   all = both.tally()
 
   <dl class="score">
