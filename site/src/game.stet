@@ -2,6 +2,7 @@
 import ./comic { Panel, Rethink }
 import ./errands { Errand }
 import ./gestures { Gesture }
+import ./logbook { Effect }
 import ./meanings { Meaning }
 import ./saves
 import ./stories { Story }
@@ -79,7 +80,7 @@ pub fn intend(meaning: Meaning) {
   @intending = if is_unchanged { none } else { meaning }
 }
 
-pub fn choose(errand: Errand) { saves.choose(@story, errand) }
+pub fn choose(errand: Errand) { _ = saves.choose(@story, errand) }
 
 pub fn show_hint() { @is_hint_shown = true }
 
@@ -128,15 +129,14 @@ pub fn revisit(panel: Int) {
 
 // Goes back outside, from the ending, to correct a panel.
 pub fn return_to(panel: Int) {
-  if go(:window) { revisit(panel) }
+  if go(:window) != :out_of_date { revisit(panel) }
 }
 
-// Returns false if another tab turns out to have changed the walk.
-pub fn go(place: Place) -> ignorable Bool {
-  has_gone = saves.go(@story, place)
+pub fn go(place: Place) -> ignorable Effect {
+  effect = saves.go(@story, place)
   forget_choices()
   show_place()
-  has_gone
+  effect
 }
 
 pub fn switch_to(story: Story) {
@@ -151,7 +151,7 @@ pub fn move_on_to(story: Story) {
 }
 
 pub fn start_over(seen: Walk) {
-  saves.start_over(seen)
+  _ = saves.start_over(seen)
   move_on_to(seen.story)
 }
 

@@ -80,16 +80,25 @@ pub fn Logbook.walk(self, story: Story) -> Walk {
   @walks.first_where(walk => walk.story == story) else Walk(story)
 }
 
-// `seen` is the walk that the player was looking at. If another tab has changed it since, the move
-// could mean something else now, so it's refused. Returns false if nothing changed.
+// What a move did to its walk. Each move below takes `seen`, the walk that the player was looking
+// at. If another tab has changed that since, the move could mean something else now, so it's
+// refused as out of date.
+pub type Effect = out_of_date | unchanged | changed
+
+spec fn is_effect_on(seen: Walk, effect: Effect, was: Logbook, now: Logbook) -> Bool {
+  (effect == :out_of_date) == (was.walk(seen.story) != seen)
+    and (effect == :changed) == (now.walk(seen.story) != was.walk(seen.story))
+}
+
 pub fn Logbook.mime(
   edit self,
   seen: Walk,
   panel: Int,
   gesture: Gesture,
   meaning: Meaning?,
-) -> Bool {
+) -> Effect {
   spec was = (old self).walk(seen.story)
+  claim is_effect_on(seen, result, old self, self)
   claim @walk(seen.story).conversation
     == if was == seen and was.accepts(gesture, meaning) {
       was.conversation.after_miming(panel, gesture)
@@ -98,12 +107,14 @@ pub fn Logbook.mime(
     }
 
   claim @walk(seen.story).place == was.place and @walk(seen.story).errand() == was.errand()
-  claim result
+  claim (result == :changed)
     == (@walk(seen.story).conversation.gestures != was.conversation.gestures
       or @walk(seen.story).meant() != was.meant())
   claim differs_only_in(seen.story, old self, self)
 
-  claim if result and seen.story == :off_script { @walk(seen.story).meant()[panel] == meaning }
+  claim if result == :changed and seen.story == :off_script {
+    @walk(seen.story).meant()[panel] == meaning
+  }
 
   // No gesture is replaced unless the player saw it there.
   claim every i, mimed in was.conversation.gestures {
@@ -111,18 +122,16 @@ pub fn Logbook.mime(
       or (i == panel and seen.conversation.gestures[i] == mimed)
   }
 
-  var changed = @walk(seen.story)
-  if changed != seen { return false }
-  has_changed = changed.mime(panel, gesture, meaning: meaning)
-  @put(changed)
-  has_changed
+  var moved = copy seen
+  _ = moved.mime(panel, gesture, meaning: meaning)
+  @replace(seen, moved)
 }
 
-// Returns false if the panel can't be cut, or the walk is no longer as it was seen.
-pub fn Logbook.cut(edit self, seen: Walk, panel: Int) -> Bool {
+pub fn Logbook.cut(edit self, seen: Walk, panel: Int) -> Effect {
   spec was = (old self).walk(seen.story)
-  claim result == (was == seen and was.can_cut(panel))
-  claim if result {
+  claim is_effect_on(seen, result, old self, self)
+  claim (result == :changed) == (was == seen and was.can_cut(panel))
+  claim if result == :changed {
     @walk(seen.story).conversation == was.conversation.after_cutting(panel)
       and @walk(seen.story).meant() == was.meant().without(panel)
       and @walk(seen.story).corrections() == was.corrections() + 1
@@ -133,20 +142,17 @@ pub fn Logbook.cut(edit self, seen: Walk, panel: Int) -> Bool {
   claim @walk(seen.story).place == was.place and @walk(seen.story).errand() == was.errand()
   claim differs_only_in(seen.story, old self, self)
 
-  var changed = @walk(seen.story)
-  if changed != seen { return false }
-  has_cut = changed.cut(panel)
-  @put(changed)
-  has_cut
+  var moved = copy seen
+  _ = moved.cut(panel)
+  @replace(seen, moved)
 }
 
-// Returns false if it's refused, because the walk is no longer as it was seen.
-pub fn Logbook.go(edit self, seen: Walk, place: Place) -> Bool {
+pub fn Logbook.go(edit self, seen: Walk, place: Place) -> Effect {
   spec was = (old self).walk(seen.story)
-  claim result == (was == seen)
+  claim is_effect_on(seen, result, old self, self)
   claim @walk(seen.story).conversation == was.conversation
   claim @walk(seen.story).own_words == was.own_words
-  claim @walk(seen.story).place == if result and was.can_leave() { place } else { was.place }
+  claim @walk(seen.story).place == if was == seen and was.can_leave() { place } else { was.place }
   claim differs_only_in(seen.story, old self, self)
 
   // Going inside with the errand done records all the panels that remain, if that's your
@@ -154,31 +160,32 @@ pub fn Logbook.go(edit self, seen: Walk, place: Place) -> Bool {
   spec panels = was.conversation.gestures.size
   claim every errand: Errand {
     @record.best(errand)
-      == if result and place is :inside(_) and was.has_done_errand() and errand == was.errand() {
-        min((old @record).best(errand) else panels, panels)
-      } else {
-        (old @record).best(errand)
-      }
+      == if was == seen
+          and place is :inside(_)
+          and was.has_done_errand()
+          and errand == was.errand() {
+            min((old @record).best(errand) else panels, panels)
+          } else {
+            (old @record).best(errand)
+          }
   }
 
-  var changed = @walk(seen.story)
-  if changed != seen { return false }
-  changed.go(place)
-  if place is :inside(_) and seen.has_done_errand() {
+  var moved = copy seen
+  moved.go(place)
+  effect = @replace(seen, moved)
+  if effect != :out_of_date and place is :inside(_) and seen.has_done_errand() {
     proof errands.par_is_fewest(seen.errand(), seen.meant(), seen.conversation)
     @record.note(seen.errand(), seen.conversation.gestures.size)
   }
 
-  @put(changed)
-  true
+  effect
 }
 
-// Returns false if it's refused, because the walk is no longer as it was seen.
-pub fn Logbook.choose(edit self, seen: Walk, errand: Errand) -> Bool {
+pub fn Logbook.choose(edit self, seen: Walk, errand: Errand) -> Effect {
   spec was = (old self).walk(seen.story)
-  claim result == (was == seen)
+  claim is_effect_on(seen, result, old self, self)
   claim @walk(seen.story)
-    == if result and was.story == :off_script and was.conversation.gestures.is_empty() {
+    == if was == seen and was.story == :off_script and was.conversation.gestures.is_empty() {
       Walk.with_errand(:off_script, errand)
     } else {
       was
@@ -186,17 +193,15 @@ pub fn Logbook.choose(edit self, seen: Walk, errand: Errand) -> Bool {
 
   claim differs_only_in(seen.story, old self, self)
 
-  var changed = @walk(seen.story)
-  if changed != seen { return false }
-  changed.choose(errand)
-  @put(changed)
-  true
+  var moved = copy seen
+  moved.choose(errand)
+  @replace(seen, moved)
 }
 
-// The only change that loses a deed. The errand stays selected, for another try. It's refused if
-// the walk is no longer as it was seen.
-pub fn Logbook.start_over(edit self, seen: Walk) {
+// The only change that loses a deed. The errand stays selected, for another try.
+pub fn Logbook.start_over(edit self, seen: Walk) -> Effect {
   spec was = (old self).walk(seen.story)
+  claim is_effect_on(seen, result, old self, self)
   claim @walk(seen.story)
     == if was == seen { Walk.with_errand(seen.story, was.errand()) } else { was }
   claim differs_only_in(seen.story, old self, self)
@@ -206,17 +211,23 @@ pub fn Logbook.start_over(edit self, seen: Walk) {
     @walk(story) == (old self).walk(story) or (old self).walk(story) == seen
   }
 
-  if @walk(seen.story) == seen { @put(Walk.with_errand(seen.story, seen.errand())) }
+  @replace(seen, Walk.with_errand(seen.story, seen.errand()))
 }
 
-// Replaces the walk for this one's story.
-fn Logbook.put(edit self, walk: Walk) {
-  claim @walk(walk.story) == walk
-  claim differs_only_in(walk.story, old self, self)
+// Every move ends here, with the walk that it would make of the one that was seen.
+fn Logbook.replace(edit self, seen: Walk, moved: Walk) -> Effect {
+  proved require moved.story == seen.story
+  spec was = (old self).walk(seen.story)
+  claim is_effect_on(seen, result, old self, self)
+  claim @walk(seen.story) == if was == seen { moved } else { was }
+  claim differs_only_in(seen.story, old self, self)
 
-  if @walks.find_where(other => other.story == walk.story) is some(at) {
-    @walks[at] = walk
+  if @walk(seen.story) != seen { return :out_of_date }
+  if @walks.find_where(other => other.story == seen.story) is some(at) {
+    @walks[at] = moved
   } else {
-    @walks.push(walk)
+    @walks.push(moved)
   }
+
+  if moved == seen { :unchanged } else { :changed }
 }

@@ -4,13 +4,13 @@ const monday_errand = Errand { repair: :valve, matter: :home, opening: :supper }
 const quick_errand = Errand { ..monday_errand, opening: :valve }
 
 fn do_errand(edit logbook: Logbook, errand: Errand, panels: [Said]) {
-  logbook.start_over(logbook.walk(:off_script))
-  expect logbook.choose(logbook.walk(:off_script), errand)
+  expect logbook.start_over(logbook.walk(:off_script)) != :out_of_date
+  expect logbook.choose(logbook.walk(:off_script), errand) != :out_of_date
   for panel, (gesture, meaning) in panels {
-    expect logbook.mime(logbook.walk(:off_script), panel, gesture, meaning)
+    expect logbook.mime(logbook.walk(:off_script), panel, gesture, meaning) == :changed
   }
 
-  expect logbook.go(logbook.walk(:off_script), :inside(none))
+  expect logbook.go(logbook.walk(:off_script), :inside(none)) == :changed
 }
 
 test "the record counts every panel that was mimed, even after the errand was done" {
@@ -22,9 +22,9 @@ test "the record counts every panel that was mimed, even after the errand was do
 test "a cut that spoils the errand isn't recorded, though its deeds are still done" {
   var logbook = Logbook()
   do_errand(edit logbook, monday_errand, valve_and_home)
-  expect logbook.go(logbook.walk(:off_script), :window)
-  expect logbook.cut(logbook.walk(:off_script), each(0..6))
-  expect logbook.go(logbook.walk(:off_script), :inside(none))
+  expect logbook.go(logbook.walk(:off_script), :window) == :changed
+  expect logbook.cut(logbook.walk(:off_script), each(0..6)) == :changed
+  expect logbook.go(logbook.walk(:off_script), :inside(none)) == :changed
   expect logbook.walk(:off_script).conversation.has_done(:shut_valve)
   expect logbook.record.best(monday_errand) == 6
   expect Logbook.read(json.encode(logbook)) == logbook
@@ -33,24 +33,51 @@ test "a cut that spoils the errand isn't recorded, though its deeds are still do
 test "a cut is refused if the panels have moved since they were seen" {
   var logbook = Logbook()
   do_errand(edit logbook, monday_errand, valve_and_home)
-  expect logbook.go(logbook.walk(:off_script), :window)
+  expect logbook.go(logbook.walk(:off_script), :window) == :changed
   seen = logbook.walk(:off_script)
-  expect logbook.cut(seen, 2) and not logbook.cut(seen, 2)
+  expect logbook.cut(seen, 2) == :changed and logbook.cut(seen, 2) == :out_of_date
   expect logbook.walk(:off_script).meant().size == 5
+}
+
+type Move = mime | cut | go | choose | start_over
+
+fn make(edit logbook: Logbook, seen: Walk, move: Move) -> Effect {
+  match move {
+    :mime => logbook.mime(seen, 1, :flutter, Meaning.static)
+    :cut => logbook.cut(seen, 1)
+    :go => logbook.go(seen, :hatch)
+    :choose => logbook.choose(seen, quick_errand)
+    :start_over => logbook.start_over(seen)
+  }
+}
+
+test "every move says whether it changed its walk, left it as it was, or was out of date" {
+  move = each(Move.all)
+  var logbook = Logbook()
+  for panel, (gesture, meaning) in valve_and_home[..if move == :choose { 0 } else { 2 }] {
+    expect logbook.mime(logbook.walk(:off_script), panel, gesture, meaning) == :changed
+  }
+
+  seen = copy logbook.walk(:off_script)
+  expect make(edit logbook, seen, move) == :changed
+  after = copy logbook
+  expect make(edit logbook, seen, move) == :out_of_date and logbook == after
+  expect make(edit logbook, after.walk(:off_script), move) == :unchanged and logbook == after
 }
 
 test "a script doesn't go in the record, though it gets the same five lines across" {
   var logbook = Logbook()
   for panel, gesture in solution(:drip) {
-    expect logbook.mime(logbook.walk(:drip), panel, gesture, none)
+    expect logbook.mime(logbook.walk(:drip), panel, gesture, none) == :changed
   }
 
-  expect logbook.go(logbook.walk(:drip), :inside(none)) and logbook.record.done_count() == 0
+  expect logbook.go(logbook.walk(:drip), :inside(none)) == :changed
+    and logbook.record.done_count() == 0
 }
 
 test "damage to Off Script or to the record loses only the part that's damaged" {
   var logbook = Logbook()
-  expect logbook.mime(logbook.walk(:drip), 0, :circle, none)
+  expect logbook.mime(logbook.walk(:drip), 0, :circle, none) == :changed
   do_errand(edit logbook, quick_errand, valve_and_home[1..])
   do_errand(edit logbook, monday_errand, valve_and_home)
   (part, damage, keeps_walk, entries) = each(

@@ -5,7 +5,7 @@ import ./comic { Rethink }
 import ./errands { Errand }
 import ./game
 import ./gestures { Gesture }
-import ./logbook { Logbook }
+import ./logbook { Effect, Logbook }
 import ./meanings { Meaning }
 import ./stories { Story }
 import ./walk { Place, Walk }
@@ -38,9 +38,9 @@ pub fn mime(story: Story, panel: Int, gesture: Gesture, meaning: Meaning?) -> Re
   proved require game.intending == meaning
 
   seen = @logbook.walk(story)
-  has_changed = @saved.change(newest => newest.mime(seen, panel, gesture, meaning))
+  effect = @saved.change(newest => newest.mime(seen, panel, gesture, meaning))
   has_later_panels = panel < seen.conversation.gestures.size - 1
-  if not (has_changed and has_later_panels) { return none }
+  if effect != :changed or not has_later_panels { return none }
   comic.rethink(panel, seen.conversation, @logbook.walk(story).conversation)
 }
 
@@ -49,20 +49,19 @@ pub fn cut(story: Story, panel: Int) -> Rethink? {
   proved require story == game.story and game.revisiting == panel
 
   seen = @logbook.walk(story)
-  has_cut = @saved.change(newest => newest.cut(seen, panel))
-  if not has_cut { return none }
+  effect = @saved.change(newest => newest.cut(seen, panel))
+  if effect != :changed { return none }
   comic.rethink_after_cut(panel, seen.conversation, @logbook.walk(story).conversation)
 }
 
-// Returns false if another tab turns out to have changed the walk.
-pub fn go(story: Story, place: Place) -> Bool {
+pub fn go(story: Story, place: Place) -> Effect {
   seen = @logbook.walk(story)
   @saved.change(newest => newest.go(seen, place))
 }
 
-pub fn choose(story: Story, errand: Errand) {
+pub fn choose(story: Story, errand: Errand) -> Effect {
   seen = @logbook.walk(story)
-  _ = @saved.change(newest => newest.choose(seen, errand))
+  @saved.change(newest => newest.choose(seen, errand))
 }
 
-pub fn start_over(seen: Walk) { @saved.change(newest => newest.start_over(seen)) }
+pub fn start_over(seen: Walk) -> Effect { @saved.change(newest => newest.start_over(seen)) }
