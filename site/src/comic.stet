@@ -5,6 +5,7 @@ import ./deeds { Deed }
 import ./gestures { Gesture }
 import ./meanings { Meaning }
 import ./replies { Reply, reply_to }
+import ./wording { in_series }
 
 // A deed is left over if a correction has since changed or cut the reading that prompted it.
 pub data Prompted { key deed: Deed, is_left_over: Bool }
@@ -105,63 +106,53 @@ pub proof fn deeds_outlast_a_cut(
   }
 }
 
+// A move that has changed the conversation.
+pub type Change = mimed(panel: Size) | cut(panel: Size)
+
 // What can be seen to follow from a correction: the later panels that she now answers differently,
-// and what she goes on to do about them.
-pub data Rethink { panels: List<Int> = [], deeds: List<Deed> = [], follows_cut: Bool = false }
+// under their new numbers, and what she goes on to do about them.
+pub data Rethink { change: Change, panels: List<Int>, deeds: List<Deed> }
 
-pub fn rethink(corrected: Int, before: Conversation, after: Conversation) -> Rethink {
-  require corrected >= 0
-  claim every panel: Int {
-    result.panels.has(panel)
-      == (corrected < panel < before.gestures.size
-        and before.understood()[panel] != after.understood()[panel])
+// Her second thoughts. A new panel gives her none, and nor does a correction to the last, since
+// there's nothing after it to reconsider. A cut always does, if only to say that nothing changed.
+pub fn rethink(change: Change, before: Conversation, after: Conversation) -> Rethink? {
+  claim (result is none) == (change is :mimed(panel) and panel >= before.gestures.size - 1)
+  claim if result is some(thoughts) {
+    every panel: Int {
+      thoughts.panels.has(panel) == match change {
+        :mimed(corrected) => corrected < panel < after.gestures.size
+          and before.understood()[panel] != after.understood()[panel]
+        :cut(cut) => cut <= panel < after.gestures.size
+          and before.understood()[panel + 1] != after.understood()[panel]
+      }
+    }
+  }
+
+  if change is :mimed(panel) and panel >= before.gestures.size - 1 { return none }
+
+  // The first panel that she reads again, how far those have moved up, and the one on the stage.
+  (first, moved_up, staged) = match change {
+    :mimed(panel) => (panel + 1, 0, panel)
+    :cut(panel) => (panel, 1, after.gestures.size - 1)
   }
 
   (was, now) = (before.understood(), after.understood())
-  var seen = Rethink {}
-  for panel in corrected + 1..was.size {
-    if now[panel] != was[panel] { seen.panels.push(panel) }
+  var panels = List<Int>()
+  for panel in first..now.size {
+    if now[panel] != was[panel + moved_up] { panels.push(panel) }
   }
 
-  for done in after.done[before.done.size..] {
-    if done.panel != corrected { seen.deeds.push(done.deed) }
-  }
-
-  seen
-}
-
-// The panels have their new numbers. The stage goes on to the last panel, and captions its deeds
-// already.
-pub fn rethink_after_cut(cut: Int, before: Conversation, after: Conversation) -> Rethink {
-  require cut >= 0
-  claim every panel: Int {
-    result.panels.has(panel)
-      == (cut <= panel < after.gestures.size
-        and before.understood()[panel + 1] != after.understood()[panel])
-  }
-
-  (was, now) = (before.understood(), after.understood())
-  var seen = Rethink { follows_cut: true }
-  for panel in cut..now.size {
-    if now[panel] != was[panel + 1] { seen.panels.push(panel) }
-  }
-
-  for done in after.done[before.done.size..] {
-    if done.panel != now.size - 1 { seen.deeds.push(done.deed) }
-  }
-
-  seen
+  // The stage captions its own panel's deeds, so they'd be told twice if they were here too.
+  fresh = after.done[before.done.size..].filter(done => done.panel != staged)
+  Rethink { change, panels, deeds: fresh.map(done => done.deed) }
 }
 
 pub fn Rethink.summary(self) -> Text {
   numbers = @panels.map(panel => "{panel + 1}")
-  match numbers {
-    [] if @follows_cut => "With that panel cut, nothing else looks any different to her."
-    [] => "Nothing after this panel looks any different to her."
-    [only] => "She thinks again, and sees panel {only} differently."
-    else => {
-      last = numbers.size - 1
-      "She thinks again, and sees panels {numbers[..last].join(", ")} and {numbers[last]} differently."
-    }
+  match (numbers, @change) {
+    ([], :mimed(_)) => "Nothing after this panel looks any different to her."
+    ([], :cut(_)) => "With that panel cut, nothing else looks any different to her."
+    ([only], _) => "She thinks again, and sees panel {only} differently."
+    else => "She thinks again, and sees panels {in_series(numbers, "and")} differently."
   }
 }

@@ -8,6 +8,7 @@ import ./steering
 import ./stories { Outcome, Script, shows_misreading }
 import ./transcripts { Tally, Transcripts }
 import ./walk { Walk }
+import ./wording { in_series }
 
 // How many lines of the personal matter got through, out of how many.
 pub fn matter_tally(walk: Walk) -> Tally {
@@ -157,9 +158,8 @@ pub fn detour(panel: Size, opening: Topic, both: Transcripts) -> List<Gesture> {
 pub fn what_would_have_worked(panel: Size, opening: Topic, both: Transcripts) -> Text {
   singles = remedies(panel, opening, both).map(gesture => gesture.label)
   if not singles.is_empty() { return "{singles.join(" or ")}." }
-  run = detour(panel, opening, both).map(gesture => gesture.label)
-  last = run.size - 1
-  "{run[..last].join(", ")} and then {run[last]}."
+  run = detour(panel, opening, both).map(gesture => Text(gesture.label))
+  "{in_series(run, "and then")}."
 }
 
 // Nor does a script end in a misunderstanding, if you never parted.

@@ -1,5 +1,6 @@
 // The state of the game, and everything that the player can do to it.
-import ./comic { Panel, Rethink }
+import ./comic { Change, Panel, Rethink }
+import ./conversation { Conversation }
 import ./errands { Errand }
 import ./gestures { Gesture }
 import ./logbook { Effect }
@@ -100,9 +101,10 @@ pub fn mime() {
   // This comes first, since saving clears it if another tab turns out to have changed the walk.
   @just_mimed = @choosing
   (chosen, panel, gesture, meaning) = pick() else return
-  @rethink = saves.mime(chosen, panel, gesture, meaning)
+  before = @conversation
+  effect = saves.mime(chosen, panel, gesture, meaning)
   reset_chooser()
-  if @place == :window { show_stage() } else { show_place() }
+  show_answer(effect, :mimed(panel), before)
 }
 
 // The story that you're on, and the panel that you've gone back to.
@@ -116,9 +118,15 @@ pub fn panel_to_cut() -> (Story, Int)? {
 // Cuts that panel, and returns to the end of the conversation.
 pub fn cut() {
   (chosen, panel) = panel_to_cut() else return
-  rethought = saves.cut(chosen, panel)
+  before = @conversation
+  effect = saves.cut(chosen, panel)
   forget_choices()
-  @rethink = rethought
+  show_answer(effect, :cut(panel), before)
+}
+
+// Shows what she made of a gesture or a cut. A tab that was out of date may have left the window.
+fn show_answer(effect: Effect, change: Change, before: Conversation) {
+  @rethink = if effect == :changed { comic.rethink(change, before, @conversation) } else { none }
   if @place == :window { show_stage() } else { show_place() }
 }
 

@@ -1,7 +1,6 @@
 // The only code that touches the browser's storage. Each change is made to the newest save, which
 // another tab may have just written.
 import storage
-import ./comic { Rethink }
 import ./errands { Errand }
 import ./game
 import ./gestures { Gesture }
@@ -31,27 +30,20 @@ pub live last_story = @saved_story.value
 
 pub fn remember(story: Story) { @saved_story.set(story) }
 
-// Returns what she made of it, if it was a correction that has later panels.
-pub fn mime(story: Story, panel: Int, gesture: Gesture, meaning: Meaning?) -> Rethink? {
+pub fn mime(story: Story, panel: Int, gesture: Gesture, meaning: Meaning?) -> Effect {
   // Noor is shown the gesture that the player picked, and never one that suits the line better.
   proved require story == game.story and game.choosing == panel and game.rehearsing == gesture
   proved require game.intending == meaning
 
   seen = @logbook.walk(story)
-  effect = @saved.change(newest => newest.mime(seen, panel, gesture, meaning))
-  has_later_panels = panel < seen.conversation.gestures.size - 1
-  if effect != :changed or not has_later_panels { return none }
-  comic.rethink(panel, seen.conversation, @logbook.walk(story).conversation)
+  @saved.change(newest => newest.mime(seen, panel, gesture, meaning))
 }
 
-// Returns what she made of it, unless it was refused.
-pub fn cut(story: Story, panel: Int) -> Rethink? {
+pub fn cut(story: Story, panel: Int) -> Effect {
   proved require story == game.story and game.revisiting == panel
 
   seen = @logbook.walk(story)
-  effect = @saved.change(newest => newest.cut(seen, panel))
-  if effect != :changed { return none }
-  comic.rethink_after_cut(panel, seen.conversation, @logbook.walk(story).conversation)
+  @saved.change(newest => newest.cut(seen, panel))
 }
 
 pub fn go(story: Story, place: Place) -> Effect {
