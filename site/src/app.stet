@@ -22,18 +22,18 @@ claim never uses Logbook.read except [saves.earlier_save, saves.saved]
 
 // What reaches the logbook is the player's pick.
 claim before Logbook.mime(_, seen, panel, gesture, meaning) {
-  game.pick returned some((seen.story, panel, gesture, meaning))
+  game.what_to_mime returned some((seen.story, panel, gesture, meaning))
 }
 
 // The only panel that's ever cut is the one that the player has gone back to.
-claim before Logbook.cut(_, seen, panel) { game.panel_to_cut returned some((seen.story, panel)) }
+claim before Logbook.cut(_, seen, panel) { game.what_to_cut returned some((seen.story, panel)) }
 
 // No handler goes around saves.stet, to write to storage, to show Noor a gesture or to cut one.
 claim never uses Storage.set except [
   saves.mime,
   saves.cut,
   saves.go,
-  saves.choose,
+  saves.choose_errand,
   saves.start_over,
   saves.remember,
 ]
@@ -64,7 +64,7 @@ view AtTheWindow() {
     <Stage/>
     <div class="beside">
       if game.story.is_off_script() { <ErrandLines/> }
-      if game.choosing is some(panel) { <Chooser panel={panel}/> } else { <AllMimed/> }
+      if game.chooser_panel is some(panel) { <Chooser panel={panel}/> } else { <AllMimed/> }
     </div>
     <Pips/>
   </div>

@@ -34,7 +34,7 @@ pub live panels = comic.panels(@walk.meant(), @conversation)
 pub live deeds = @conversation.deeds()
 
 // The panel that you're choosing a gesture for.
-pub live choosing: Int? = if @revisiting is some(panel) {
+pub live chooser_panel: Int? = if @revisiting is some(panel) {
   panel
 } else if @conversation.is_complete() {
   none
@@ -45,15 +45,15 @@ pub live choosing: Int? = if @revisiting is some(panel) {
 // The panel on the stage, unless you're rehearsing.
 pub live staged: Panel? = @panels.get(@revisiting else @just_mimed else (@panels.size - 1))
 
-// What's picked in the chooser. In a panel that you've gone back to, that starts as what you mimed.
-pub live picked: Gesture? = if @rehearsing is none and @revisiting is not none {
-  @staged?.gesture
-} else {
-  @rehearsing
-}
+// The panel that you've gone back to, as it was mimed.
+live as_mimed: Panel? = if @revisiting is some(panel) { @panels.get(panel) } else { none }
 
-pub live picked_meaning: Meaning? = if @rehearsing is none and @revisiting is not none {
-  @staged?.intended
+// What the chooser has checked. Until you rehearse something new, that's what the panel already
+// has, and there's nothing to mime.
+pub live shown_gesture: Gesture? = @rehearsing else @as_mimed?.gesture
+
+pub live shown_meaning: Meaning? = if @rehearsing is none {
+  @as_mimed?.intended
 } else {
   @intending
 }
@@ -61,54 +61,58 @@ pub live picked_meaning: Meaning? = if @rehearsing is none and @revisiting is no
 pub live is_ready = @rehearsing is some(gesture) and @walk.accepts(gesture, @intending)
 pub live can_cut = @revisiting is some(panel) and @walk.can_cut(panel)
 
-// Picking what a panel already has isn't a correction, so there's nothing to rehearse.
+// A new gesture drops the meaning that you'd picked.
 pub fn rehearse(gesture: Gesture) {
   claim @rehearsing == gesture or (@rehearsing is none and @revisiting is not none)
 
-  is_unchanged = @revisiting is not none and @staged?.gesture == gesture
-  @rehearsing = if is_unchanged { none } else { gesture }
-  @intending = none
+  try_out(gesture, none)
 }
 
 // A new meaning is a correction even if the gesture is the same, so that's rehearsed too.
 pub fn intend(meaning: Meaning) {
-  claim (@intending == meaning and @rehearsing == old @picked)
+  claim (@intending == meaning and @rehearsing == old @shown_gesture)
     or (@intending is none and @rehearsing is none and @revisiting is not none)
 
-  is_unchanged =
-    @revisiting is not none and @staged?.gesture == @picked and @staged?.intended == meaning
-  @rehearsing = if is_unchanged { none } else { @picked }
+  try_out(@shown_gesture, meaning)
+}
+
+// Picking what a panel already has isn't a correction, so there's nothing to rehearse.
+fn try_out(gesture: Gesture?, meaning: Meaning?) {
+  is_unchanged = @as_mimed is some(panel)
+    and panel.gesture == gesture
+    and (meaning is none or panel.intended == meaning)
+  @rehearsing = if is_unchanged { none } else { gesture }
   @intending = if is_unchanged { none } else { meaning }
 }
 
-pub fn choose(errand: Errand) { _ = saves.choose(@story, errand) }
+pub fn choose_errand(errand: Errand) { _ = saves.choose_errand(@story, errand) }
 
 pub fn show_hint() { @is_hint_shown = true }
 
 // The story and the panel that you're on, and what you're about to mime and mean there.
-pub fn pick() -> (Story, Int, Gesture, Meaning?)? {
-  claim (result is none) == (@choosing is none or @rehearsing is none)
+pub fn what_to_mime() -> (Story, Int, Gesture, Meaning?)? {
+  claim (result is none) == (@chooser_panel is none or @rehearsing is none)
   claim if result is some((story, panel, gesture, meaning)) {
-    @story == story and @choosing == panel and @rehearsing == gesture and @intending == meaning
+    @story == story and @chooser_panel == panel and @rehearsing == gesture and @intending == meaning
   }
 
-  (@story, try @choosing, try @rehearsing, @intending)
+  (@story, try @chooser_panel, try @rehearsing, @intending)
 }
 
 pub fn mime() {
   if not @is_ready { return }
 
   // This comes first, since saving clears it if another tab turns out to have changed the walk.
-  @just_mimed = @choosing
-  (chosen, panel, gesture, meaning) = pick() else return
+  @just_mimed = @chooser_panel
+  (this_story, panel, gesture, meaning) = what_to_mime() else return
   before = @conversation
-  effect = saves.mime(chosen, panel, gesture, meaning)
-  reset_chooser()
+  effect = saves.mime(this_story, panel, gesture, meaning)
+  clear_chooser()
   show_answer(effect, :mimed(panel), before)
 }
 
 // The story that you're on, and the panel that you've gone back to.
-pub fn panel_to_cut() -> (Story, Int)? {
+pub fn what_to_cut() -> (Story, Int)? {
   claim (result is none) == (@revisiting is none)
   claim if result is some((story, panel)) { @story == story and @revisiting == panel }
 
@@ -117,10 +121,10 @@ pub fn panel_to_cut() -> (Story, Int)? {
 
 // Cuts that panel, and returns to the end of the conversation.
 pub fn cut() {
-  (chosen, panel) = panel_to_cut() else return
+  (this_story, panel) = what_to_cut() else return
   before = @conversation
-  effect = saves.cut(chosen, panel)
-  forget_choices()
+  effect = saves.cut(this_story, panel)
+  clear_stage_and_chooser()
   show_answer(effect, :cut(panel), before)
 }
 
@@ -142,7 +146,7 @@ pub fn return_to(panel: Int) {
 
 pub fn go(place: Place) -> ignorable Effect {
   effect = saves.go(@story, place)
-  forget_choices()
+  clear_stage_and_chooser()
   show_place()
   effect
 }
@@ -150,7 +154,7 @@ pub fn go(place: Place) -> ignorable Effect {
 pub fn switch_to(story: Story) {
   @story = story
   saves.remember(story)
-  forget_choices()
+  clear_stage_and_chooser()
 }
 
 pub fn move_on_to(story: Story) {
@@ -165,7 +169,7 @@ pub fn start_over(seen: Walk) {
 
 // Returns to the end of the conversation.
 pub fn carry_on() {
-  forget_choices()
+  clear_stage_and_chooser()
   show_stage()
 }
 
@@ -179,15 +183,17 @@ fn show_place() {
   Window.scroll_into_view("top")
 }
 
-pub fn forget_choices() {
-  @just_mimed = none
-  @rethink = none
-  reset_chooser()
-}
-
-fn reset_chooser() {
+// The chooser goes back to the end of the conversation, with nothing picked and no hint.
+fn clear_chooser() {
   @revisiting = none
   @rehearsing = none
   @intending = none
   @is_hint_shown = false
+}
+
+// Clears the chooser, and also puts the last panel back on the stage, without her second thoughts.
+pub fn clear_stage_and_chooser() {
+  @just_mimed = none
+  @rethink = none
+  clear_chooser()
 }

@@ -181,7 +181,7 @@ pub fn Logbook.go(edit self, seen: Walk, place: Place) -> Effect {
   effect
 }
 
-pub fn Logbook.choose(edit self, seen: Walk, errand: Errand) -> Effect {
+pub fn Logbook.choose_errand(edit self, seen: Walk, errand: Errand) -> Effect {
   spec was = (old self).walk(seen.story)
   claim is_effect_on(seen, result, old self, self)
   claim @walk(seen.story)
@@ -194,7 +194,7 @@ pub fn Logbook.choose(edit self, seen: Walk, errand: Errand) -> Effect {
   claim differs_only_in(seen.story, old self, self)
 
   var moved = copy seen
-  moved.choose(errand)
+  moved.choose_errand(errand)
   @replace(seen, moved)
 }
 

@@ -5,7 +5,7 @@ const quick_errand = Errand { ..monday_errand, opening: :valve }
 
 fn do_errand(edit logbook: Logbook, errand: Errand, panels: [Said]) {
   expect logbook.start_over(logbook.walk(:off_script)) != :out_of_date
-  expect logbook.choose(logbook.walk(:off_script), errand) != :out_of_date
+  expect logbook.choose_errand(logbook.walk(:off_script), errand) != :out_of_date
   for panel, (gesture, meaning) in panels {
     expect logbook.mime(logbook.walk(:off_script), panel, gesture, meaning) == :changed
   }
@@ -46,7 +46,7 @@ fn make(edit logbook: Logbook, seen: Walk, move: Move) -> Effect {
     :mime => logbook.mime(seen, 1, :flutter, Meaning.static)
     :cut => logbook.cut(seen, 1)
     :go => logbook.go(seen, :hatch)
-    :choose => logbook.choose(seen, quick_errand)
+    :choose => logbook.choose_errand(seen, quick_errand)
     :start_over => logbook.start_over(seen)
   }
 }

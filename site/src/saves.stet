@@ -19,7 +19,7 @@ live saved = storage.slot(
   // This is the one area that outlasts a crash.
   area: :unsent,
   // Another tab may change the very panel that you were about to mime, so that drops your choices.
-  on.outside_change: game.forget_choices(),
+  on.outside_change: game.clear_stage_and_chooser(),
 )
 
 live saved_story = storage.slot("story", Story.drip)
@@ -32,7 +32,7 @@ pub fn remember(story: Story) { @saved_story.set(story) }
 
 pub fn mime(story: Story, panel: Int, gesture: Gesture, meaning: Meaning?) -> Effect {
   // Noor is shown the gesture that the player picked, and never one that suits the line better.
-  proved require story == game.story and game.choosing == panel and game.rehearsing == gesture
+  proved require story == game.story and game.chooser_panel == panel and game.rehearsing == gesture
   proved require game.intending == meaning
 
   seen = @logbook.walk(story)
@@ -51,9 +51,9 @@ pub fn go(story: Story, place: Place) -> Effect {
   @saved.change(newest => newest.go(seen, place))
 }
 
-pub fn choose(story: Story, errand: Errand) -> Effect {
+pub fn choose_errand(story: Story, errand: Errand) -> Effect {
   seen = @logbook.walk(story)
-  @saved.change(newest => newest.choose(seen, errand))
+  @saved.change(newest => newest.choose_errand(seen, errand))
 }
 
 pub fn start_over(seen: Walk) -> Effect { @saved.change(newest => newest.start_over(seen)) }

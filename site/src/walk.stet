@@ -31,8 +31,8 @@ pub type Walk {
   claim @place == :window or is_long_enough(@story, @conversation)
   claim every method { @story == old @story }
   // Only a gesture or a cut gets through the glass, though you choose her topic before the first.
-  claim every method except [mime, cut, choose] { @conversation == old @conversation }
-  claim every method except [mime, cut, choose] { @own_words == old @own_words }
+  claim every method except [mime, cut, choose_errand] { @conversation == old @conversation }
+  claim every method except [mime, cut, choose_errand] { @own_words == old @own_words }
   // The first mime fixes the errand.
   claim every method {
     (old self).conversation.gestures.is_empty() or @errand() == (old self).errand()
@@ -95,7 +95,7 @@ pub fn Walk.can_choose_errand(self) -> Bool {
   @story.is_off_script() and @conversation.gestures.is_empty()
 }
 
-pub fn Walk.choose(edit self, errand: Errand) {
+pub fn Walk.choose_errand(edit self, errand: Errand) {
   claim if @story == :off_script and (old self).conversation.gestures.is_empty() {
     @own_words == OwnWords(errand) and @conversation == Conversation(errand.opening)
   } else {
@@ -118,7 +118,7 @@ pub fn Walk.with_errand(story: Story, errand: Errand) -> Walk {
   }
 
   var walk = Walk(story)
-  walk.choose(errand)
+  walk.choose_errand(errand)
   walk
 }
 

@@ -36,9 +36,9 @@ pub view Chooser(panel: Int) {
         />
       }
     </div>
-    <div class="decide" class.has-pick={game.picked is not none}>
+    <div class="decide" class.has-pick={game.shown_gesture is not none}>
       <div class="senses" aria-live="polite">
-        match (game.picked, beat) {
+        match (game.shown_gesture, beat) {
           (some(gesture), some(line)) => <Senses gesture={gesture} intended={line.meaning}/>
           (some(gesture), none) => <Meanings gesture={gesture}/>
           (none, _) => <p>
@@ -78,7 +78,7 @@ view Tile(gesture: Gesture, is_hinted: Bool) {
       name="gesture"
       aria-label={gesture.label}
       aria-description={if is_hinted { "Could mean this" } else { none }}
-      checked={game.picked == gesture}
+      checked={game.shown_gesture == gesture}
       on.change={game.rehearse(gesture)}
     />
     <GestureIcon gesture={gesture}/>
@@ -114,7 +114,7 @@ view Meanings(gesture: Gesture) {
           type="radio"
           name="meaning"
           aria-label="{meaning.gloss} ({meaning.topic.label})"
-          checked={game.picked_meaning == meaning}
+          checked={game.shown_meaning == meaning}
           on.change={game.intend(meaning)}
         />
         <small>{meaning.topic.label}</small> " " <span>{meaning.gloss}</span>

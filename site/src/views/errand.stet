@@ -20,7 +20,7 @@ pub view ErrandPicker() {
         "The repair"
         <select
           value={game.errand.repair}
-          on.change={game.choose(Errand { ..game.errand, repair: value })}
+          on.change={game.choose_errand(Errand { ..game.errand, repair: value })}
         >
           for repair in Repair.all { <option value={repair.name}>{repair.label}</option> }
         </select>
@@ -29,7 +29,7 @@ pub view ErrandPicker() {
         "The other thing"
         <select
           value={game.errand.matter}
-          on.change={game.choose(Errand { ..game.errand, matter: value })}
+          on.change={game.choose_errand(Errand { ..game.errand, matter: value })}
         >
           for matter in Matter.all {
             <option value={matter.name}>{matter.topic.label}</option>
@@ -40,7 +40,7 @@ pub view ErrandPicker() {
         "On her mind"
         <select
           value={game.errand.opening}
-          on.change={game.choose(Errand { ..game.errand, opening: value })}
+          on.change={game.choose_errand(Errand { ..game.errand, opening: value })}
         >
           for topic in Topic.all { <option value={topic.name}>{topic.label}</option> }
         </select>

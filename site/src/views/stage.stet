@@ -49,7 +49,7 @@ data Shot {
 fn current_shot() -> Shot {
   if game.rehearsing is some(gesture) {
     return Shot {
-      panel: game.choosing,
+      panel: game.chooser_panel,
       gesture,
       above: gesture.motion,
       below: "You run through it in your head first. Noor waits.",

@@ -70,7 +70,7 @@ pub view Pips() {
           <span>"{index + 1}"</span>
         </button>
       } else {
-        <span class="pip blank" class.next={game.choosing == index} aria-hidden="true">
+        <span class="pip blank" class.next={game.chooser_panel == index} aria-hidden="true">
           "{index + 1}"
         </span>
       }
