@@ -88,6 +88,9 @@ export async function openPage() {
       }
     },
 
+    waitToSee: (selector) =>
+      page.waitFor(selector, (selector) => document.querySelector(selector) !== null, selector),
+
     click: (label) => page.waitFor(label, (label) => {
       const control = [...document.querySelectorAll("button:enabled, input")]
         .find((control) => (control.ariaLabel ?? control.textContent) === label);
@@ -99,19 +102,31 @@ export async function openPage() {
       for (const label of labels) await page.click(label);
     },
 
-    async openOffScript() {
-      await page.waitFor("the tabs", () => document.querySelector("[role=tab]") !== null);
-      await page.run(() => document.querySelector("[role=tab]:last-of-type").click());
-    },
-
     resize: (width, height, deviceScaleFactor = 1) =>
       page.send("Emulation.setDeviceMetricsOverride", { width, height, deviceScaleFactor, mobile: false }),
 
+    openStory: (title) => page.waitFor(`the tab for ${title}`, (title) => {
+      const tab = [...document.querySelectorAll("[role=tab]")]
+        .find((tab) => tab.querySelector("b").textContent === title);
+      tab?.click();
+      return tab !== undefined;
+    }, title),
+
     async play(gestures) {
-      for (const gesture of gestures) {
-        await page.click(gesture);
-        await page.click("Mime it");
-      }
+      for (const gesture of gestures) await page.clickEach(gesture, "Mime it");
+    },
+
+    // Mimes a panel off script.
+    say: (gesture, meaning) => page.clickEach(gesture, meaning, "Mime it"),
+
+    correct: (panel, gesture) => page.clickEach(`Go back to panel ${panel}`, gesture, "Correct it"),
+
+    // `whileAsking` runs with the question on the screen.
+    async startOver(whileAsking) {
+      await page.click("Start over");
+      await whileAsking?.();
+      await page.click("Forget it all");
+      await page.waitToSee(".page:has(.chooser):not(:has(.strip))");
     },
 
     // Ends the browser as a crash would, with no chance to write anything out.

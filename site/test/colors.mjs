@@ -5,10 +5,8 @@ import { obviousMonday, openPage } from "./chromium.mjs";
 
 const page = await openPage();
 await page.play(obviousMonday.slice(0, 9));
-await page.click("Go back to panel 6");
-await page.click("Circle");
-await page.click("Correct it");
-await page.waitFor("her second thoughts", () => document.querySelector(".rethink .deed") !== null);
+await page.correct(6, "Circle");
+await page.waitToSee(".rethink .deed");
 const colors = await page.run(() =>
   [...document.querySelectorAll(".deed, .still-done")].map((deed) => getComputedStyle(deed).color));
 await page.kill();

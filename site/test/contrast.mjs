@@ -26,12 +26,9 @@ function wordsIn(selector) {
   });
 }
 
-const waitToSee = (selector) =>
-  page.waitFor(selector, (selector) => document.querySelector(selector) !== null, selector);
-
 // Most of a word's box is its background, and its ink is what differs most from that.
 async function expectReadable(selector) {
-  await waitToSee(selector);
+  await page.waitToSee(selector);
   const words = await page.run(wordsIn, selector);
   assert.notEqual(words.length, 0, `there are no words in ${selector}`);
   const pictures = await photograph(page, words.map((word) => word.box));
@@ -46,7 +43,7 @@ async function expectReadable(selector) {
 // How much of an element, and of a margin round it, stands out from the page. It's given as the
 // thickness of a frame with that area. The focus is put out of the way, since it has its own mark.
 async function inkOf(selector) {
-  await waitToSee(selector);
+  await page.waitToSee(selector);
   const box = await page.run((selector) => {
     document.activeElement.blur();
     const { left, right, top, bottom } = document.querySelector(selector).getBoundingClientRect();
@@ -57,9 +54,9 @@ async function inkOf(selector) {
   return ink.length / scale ** 2 / (2 * (box.right - box.left + box.bottom - box.top));
 }
 
-async function expectMarked(selector, label) {
+async function expectMarked(selector, label, pick = page.click) {
   const before = await inkOf(selector);
-  await page.click(label);
+  await pick(label);
   if (await inkOf(selector) < before + 2) faults.add(`${theme}: "${label}" doesn't mark ${selector}`);
 }
 
@@ -85,16 +82,11 @@ async function expectOrdinaryPrintout() {
   if (drawings[0] !== drawings[1]) faults.add(`${theme}: the theme changes the printout`);
 }
 
-async function startOver() {
-  await page.click("Start over");
-  await expectReadable("dialog[open]");
-  await page.click("Forget it all");
-  await page.waitFor("a fresh start", () => document.querySelector(".chooser") && !document.querySelector(".strip"));
-}
+const expectReadableDialog = () => expectReadable("dialog[open]");
 
 // Between them, these two visit every screen, and make every kind of pick.
 async function playOffScript() {
-  await expectMarked("[role=tab]:last-of-type", "Off ScriptSomeday · new");
+  await expectMarked("[role=tab]:last-of-type", "Off Script", page.openStory);
   await expectReadable(".page");
   await expectMarked(radio("Twist"), "Twist");
   await expectMarked(radio("soup (Supper)"), "soup (Supper)");
@@ -109,16 +101,17 @@ async function playOffScript() {
   await expectReadable(".page");
   await page.click("It was panel 1");
   await expectReadable(".page:has(.chart)");
-  await startOver();
+  await page.startOver(expectReadableDialog);
 }
 
 async function playMonday() {
-  await expectMarked("[role=tab]", "The DripMonday · new");
+  await expectMarked("[role=tab]", "The Drip", page.openStory);
   await page.click("How to play");
-  await expectReadable("dialog[open]");
+  await expectReadableDialog();
   await page.click("Got it");
   await page.play(obviousMonday.slice(0, 9));
-  await page.clickEach("Go back to panel 6", "Circle", "Correct it", "Which could mean this?");
+  await page.correct(6, "Circle");
+  await page.click("Which could mean this?");
   await expectReadable(".page:has(.hinted):has(.stamp):has(.still-done)");
   await expectMarked(radio("Cradle"), "Cradle");
   await expectReadable(".page:has(.intended)");
@@ -129,7 +122,7 @@ async function playMonday() {
   await page.click("We never parted");
   await expectReadable(".page:has(.chart .apart)");
   await expectOrdinaryPrintout();
-  await startOver();
+  await page.startOver(expectReadableDialog);
 }
 
 for (theme of ["dark", "light"]) {
@@ -141,7 +134,7 @@ for (theme of ["dark", "light"]) {
   await playMonday();
   await page.resize(390, 2200, scale);
   await playOffScript();
-  await page.click("The DripMonday · new");
+  await page.openStory("The Drip");
 }
 
 await page.kill();

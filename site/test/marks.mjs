@@ -39,17 +39,21 @@ await page.send("Emulation.setEmulatedMedia", {
 
 // Opens a spacewalk with these gestures, and with every deed done. It's Monday, unless you give
 // your own words.
+//
+// No game has all twelve deeds in its first panel, so this plants a save. It goes in local storage,
+// where earlier versions kept theirs, since that's simple to write. The page reads that one for as
+// long as it has no save of its own (saves.stet), so this script mustn't make a move that's saved.
 async function openWalk(gestures, place, own_words) {
   const story = own_words ? "off_script" : "drip";
   const done = deeds.map((deed) => ({ deed, panel: 0 }));
   const conversation = { opening: "supper", gestures: gestures.split(" "), done };
-  await page.waitFor("the page", () => document.querySelector("h1") !== null);
+  await page.waitToSee("h1");
   await page.run((save, story) => {
     localStorage.setItem("logbook", JSON.stringify(save));
     localStorage.setItem("story", JSON.stringify(story));
   }, { walks: [{ story, conversation, place, own_words }] }, story);
   await page.load();
-  await page.waitFor("the save", () => document.querySelector("[data-deed]") !== null);
+  await page.waitToSee("[data-deed]");
 }
 
 const faults = [];
@@ -64,26 +68,20 @@ for (let panel = 1; panel <= 12; panel++) {
   await look(`panel ${panel}`, `.strip li:nth-child(${panel}) .picture`);
 }
 
-await page.click("Go back to panel 1");
-await page.click("Circle");
-await page.waitFor("the rehearsal", () => document.querySelector("#stage [data-gesture=circle]") !== null);
+await page.clickEach("Go back to panel 1", "Circle");
+await page.waitToSee("#stage [data-gesture=circle]");
 await look("a rehearsal", "#stage svg");
 
-for (const [outcome, gestures] of Object.entries({
-  missed: "point flutter pinch twist thumb soar wrist cross heart cradle palm thumb",
-  partly: "point flutter pinch twist thumb circle wrist cross thumb flutter palm thumb",
-  wholly: "point flutter pinch twist thumb circle wrist cross heart flutter palm thumb",
-})) {
-  await openWalk(gestures, { inside: null });
-  await look(`the ending for :${outcome}`, ".ending .picture");
-}
-
+// Only Off Script has the last two endings.
 const errand = { repair: "valve", matter: "home", opening: "supper" };
-for (const [outcome, gestures, meant] of [
-  ["untold", "point", ["that_valve"]],
-  ["unfinished", "point circle", ["that_valve", "going_home"]],
+for (const [outcome, gestures, ownWords] of [
+  ["missed", "point flutter pinch twist thumb soar wrist cross heart cradle palm thumb"],
+  ["partly", "point flutter pinch twist thumb circle wrist cross thumb flutter palm thumb"],
+  ["wholly", "point flutter pinch twist thumb circle wrist cross heart flutter palm thumb"],
+  ["untold", "point", { errand, meant: ["that_valve"] }],
+  ["unfinished", "point circle", { errand, meant: ["that_valve", "going_home"] }],
 ]) {
-  await openWalk(gestures, { inside: null }, { errand, meant });
+  await openWalk(gestures, { inside: null }, ownWords);
   await look(`the ending for :${outcome}`, ".ending .picture");
 }
 

@@ -45,8 +45,8 @@ const page = await openPage();
 const faults = [];
 
 async function printEnding(lines) {
-  await page.click("Go to the hatch");
-  await page.click("We never parted");
+  await page.clickEach("Go to the hatch", "We never parted");
+  await page.waitToSee(".transcripts");
   await page.send("Emulation.setEmulatedMedia", { media: "print" });
 
   // These cover A5, A4 and US Letter either way up, less their margins, with a break at every line.
@@ -63,7 +63,6 @@ async function printEnding(lines) {
 // A PDF's text is hard to read back, but its links aren't. So this makes links of both headings and
 // both first lines, and prints one sheet at a time until it finds any.
 async function printToPdf() {
-  await page.waitFor("the ending", () => document.querySelector(".transcripts") !== null);
   await page.run(() => {
     document.querySelectorAll(".transcripts :is(h3, li:first-child .words)").forEach((part, i) => {
       const link = Object.assign(document.createElement("a"), { href: `/part-${i}` });
@@ -90,20 +89,17 @@ await page.play(obviousMonday);
 await printEnding(12);
 
 // Off Script can end early, with shorter transcripts.
-await page.openOffScript();
-for (let panel = 0; panel < 5; panel++) {
-  await page.clickEach("Twist", "turn it shut (The valve)", "Mime it");
-}
+await page.openStory("Off Script");
+for (let panel = 0; panel < 5; panel++) await page.say("Twist", "turn it shut (The valve)");
 await printEnding(5);
 
 // A chart of six topics pushes the transcripts down to the foot of a sheet.
-await page.clickEach("Start over", "Forget it all");
-await page.waitFor("a fresh start", () => document.querySelector(".picker") !== null);
+await page.startOver();
 for (const meaning of [
   "delicious (Supper)", "all fixed (The valve)", "a green thumb (Gerald)", "volume up (The radio)",
   "are we all right? (Going home)", "will I be any good? (A child)",
 ]) {
-  await page.clickEach("Thumbs up", meaning, "Mime it");
+  await page.say("Thumbs up", meaning);
 }
 await printEnding(6);
 await printToPdf();

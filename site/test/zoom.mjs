@@ -32,7 +32,7 @@ const page = await openPage();
 const faults = [];
 
 async function expectInSight(screen, selector, sizes, canScroll = true) {
-  await page.waitFor(screen, (selector) => document.querySelector(selector) !== null, selector);
+  await page.waitToSee(selector);
   for (const [width, height] of sizes) {
     await page.resize(width, height);
     const hidden = await page.run(outOfSight, selector, canScroll);
@@ -48,9 +48,10 @@ const sizes = [320, 390, 640, 641, 896, 1280]
 const controls = ".tile, .meaning, select, summary, button:not(.strip *, dialog *)";
 const look = (screen, sign) => expectInSight(screen, `.page:has(${sign}) :is(${controls})`, sizes);
 
-await page.openOffScript();
+await page.openStory("Off Script");
 await look("the choice of errand", ".picker");
-await page.clickEach("Point", "that valve (The valve)", "Mime it", "Flutter", "dripping (The valve)", "Mime it");
+await page.say("Point", "that valve (The valve)");
+await page.say("Flutter", "dripping (The valve)");
 await page.click("Tap wrist");
 await look("a new panel", ".meaning");
 await page.click("Go back to panel 1");
@@ -70,8 +71,9 @@ await page.click("Start over");
 await expectInSight("the question", "dialog[open] button", sizes);
 await page.clickEach("Cancel", "How to play");
 await expectInSight("the help", ".help button", sizes);
-await page.clickEach("Got it", "The DripMonday · new");
+await page.click("Got it");
 
+await page.openStory("The Drip");
 await page.play(obviousMonday);
 await look("the last panel", ".all-mimed");
 await page.clickEach("Go back to panel 1", "Tap wrist");
