@@ -2,12 +2,37 @@
 import test_tabs { BrowserTab, css, open_tab, role }
 import ./errands { Errand }
 import ./helpers {
-  finish, forget_it_all, gestures_in_strip, go_inside, marks_on_stage, obvious_monday,
+  correct, finish, forget_it_all, gestures_in_strip, go_inside, marks_on_stage, obvious_monday,
   open_off_script, open_story, pick_errand, play, progress_shown, resay, say, score, solution,
   standing, valve_and_home, valve_and_soar,
 }
 
 with test_tabs
+
+test "the example in README.md runs as shown" {
+  tab = open_tab("/")
+  open_story(tab, "Gerald")
+  expect tab.texts(css("#line")) == ["“Gerald, our tomato plant, needs looking after.”"]
+  tab.click("Flutter")
+  expect tab.is_visible("Flutter can mean that, among other things:")
+  tab.click("Mime it")
+  expect tab.texts(css("#stage .seen")) == ["She peers past you at the hull, and winces."]
+
+  play(tab, [:cross, :wrist, :twist])
+  expect tab.texts(css("#stage .deed")) == ["She cranks the red valve shut, and tags it."]
+
+  correct(tab, 1, :cradle)
+  expect tab.texts(css(".rethink")) == [
+    "She thinks again, and sees panels 2, 3 and 4 differently. She screws the grow lamp's bulb in tight.",
+  ]
+  expect tab.texts(css(".strip li:nth-child(4) .deed")) == [
+    "Still done She cranks the red valve shut, and tags it.",
+    "She screws the grow lamp's bulb in tight.",
+  ]
+
+  play(tab, solution(:gerald)[4..])
+  expect tab.is_visible("Go to the hatch")
+}
 
 test "all three spacewalks can be played through, one after another" {
   set_time_limit(120s)
